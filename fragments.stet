@@ -1,0 +1,97 @@
+// Flattens a tree of statements from the leaves up. Each statement becomes a fragment, which is a
+// list of nodes with some links left open as exits. The statement around it moves those nodes into
+// its own list, and connects the exits that it's responsible for.
+
+import ./pausable { Statement, Step }
+
+// How a statement is left. `end` is by running past its last step.
+pub type Exit = end
+
+pub type Link = node(Size) | exit(Exit)
+
+pub data Node<Action: Owned + Copy> { step: Frozen<Step<Action>>, next: Link, if_false: Link }
+
+// The entry is an exit if the statement is left before it reaches a step.
+pub data Fragment<Action: Owned + Copy> { entry: Link, nodes: List<Node<Action>> }
+
+// Where a fragment goes in a larger one: the number that its first node gets, and the links that
+// replace some of its exits. Its other exits stay open.
+data Placement { offset: Size, routes: List<Route> = [] }
+
+data Route { exit: Exit, to: Link }
+
+pub fn flatten<Action: Owned + Copy>(statement: Statement<Action>) -> Fragment<Action> {
+  match statement {
+    :act(action, reads, writes) => single(Step { kind: :act, action, reads, writes })
+    :pause(action, writes) => single(Step { kind: :pause, action, reads: [], writes })
+    :sequence(body) => flatten_all(body, 0, body.size)
+    :branch(action, reads, if_true, if_false) => {
+      fork(Step { kind: :test, action, reads, writes: [] }, flatten(if_true), flatten(if_false))
+    }
+  }
+}
+
+// Joins by halves, since adding one statement at a time would move the early nodes once for each.
+fn flatten_all<Action: Owned + Copy>(
+  body: [Statement<Action>],
+  from: Size,
+  to: Size,
+) -> Fragment<Action> {
+  require from <= to <= body.size
+
+  if from == to { return Fragment { entry: :exit(:end), nodes: [] } }
+  if to - from == 1 { return flatten(body[from]) }
+  middle = from + (to - from) / 2
+  chain(flatten_all(body, from, middle), flatten_all(body, middle, to))
+}
+
+fn single<Action: Owned + Copy>(take step: Step<Action>) -> Fragment<Action> {
+  Fragment { entry: :node(0), nodes: [new_node(step, :exit(:end), :exit(:end))] }
+}
+
+fn new_node<Action: Owned + Copy>(
+  take step: Step<Action>,
+  take next: Link,
+  take if_false: Link,
+) -> Node<Action> {
+  Node { step: Frozen.of(step), next, if_false }
+}
+
+fn chain<Action: Owned + Copy>(
+  first: Fragment<Action>,
+  second: Fragment<Action>,
+) -> Fragment<Action> {
+  late = Placement { offset: first.nodes.size }
+  early = Placement { offset: 0, routes: [Route { exit: :end, to: late.link(second.entry) }] }
+  Fragment { entry: early.link(first.entry), nodes: first.placed(early) + second.placed(late) }
+}
+
+fn fork<Action: Owned + Copy>(
+  take test: Step<Action>,
+  if_true: Fragment<Action>,
+  if_false: Fragment<Action>,
+) -> Fragment<Action> {
+  early = Placement { offset: 1 }
+  late = Placement { offset: 1 + if_true.nodes.size }
+  var nodes: List<Node<Action>> = [
+    new_node(test, early.link(if_true.entry), late.link(if_false.entry)),
+  ]
+  nodes.append(if_true.placed(early))
+  nodes.append(if_false.placed(late))
+  Fragment { entry: :node(0), nodes }
+}
+
+fn Fragment.placed(self, placement: Placement) -> List<Node<Action>> {
+  @nodes.map(node => Node {
+    step: node.step,
+    next: placement.link(node.next),
+    if_false: placement.link(node.if_false),
+  })
+}
+
+fn Placement.link(self, link: Link) -> Link {
+  match link {
+    :node(number) => :node(@offset + number)
+    :exit(exit) => @routes.first_where(route => route.exit == exit)?.to else link
+  }
+}

@@ -1,0 +1,51 @@
+// The tree that a script is written as, and the functions that build one.
+
+part of pausable
+
+pub type Statement<Action: Owned + Copy> =
+  | act(action: Action, reads: List<Text>, writes: List<Text>)
+  | pause(action: Action, writes: List<Text>)
+  | sequence(List<Statement<Action>>)
+  | branch(test: Action, reads: List<Text>, if_true: Statement<Action>, if_false: Statement<Action>)
+
+pub type Kind = act | test | pause
+
+// One thing that a script asks of its caller, with the variables that go in and come out.
+pub data Step<Action: Owned + Copy> {
+  kind: Kind,
+  action: Action,
+  reads: List<Text>,
+  writes: List<Text>,
+}
+
+// Has the caller perform an action, which is given the values of `reads` and returns those of
+// `writes`.
+pub fn act<Action: Owned + Copy>(
+  take action: Action,
+  take reads: List<Text> = [],
+  take writes: List<Text> = [],
+) -> Statement<Action> {
+  :act(action, reads, writes)
+}
+
+// Waits until the caller has the values of `writes`. The action says what it's waiting for.
+pub fn pause<Action: Owned + Copy>(
+  take action: Action,
+  take writes: List<Text> = [],
+) -> Statement<Action> {
+  :pause(action, writes)
+}
+
+pub fn sequence<Action: Owned + Copy>(take body: List<Statement<Action>>) -> Statement<Action> {
+  :sequence(body)
+}
+
+// Has the caller answer a test, which is given the values of `reads`, and runs one of two blocks.
+pub fn branch<Action: Owned + Copy>(
+  take test: Action,
+  take reads: List<Text> = [],
+  take if_true: List<Statement<Action>> = [],
+  take if_false: List<Statement<Action>> = [],
+) -> Statement<Action> {
+  :branch(test, reads, :sequence(if_true), :sequence(if_false))
+}
