@@ -2,10 +2,10 @@
 // list of nodes with some links left open as exits. The statement around it moves those nodes into
 // its own list, and connects the exits that it's responsible for.
 
-import ./pausable { Statement, Step }
+import ./pausable { ScriptError, Statement, Step }
 
 // How a statement is left. `end` is by running past its last step.
-pub type Exit = end
+pub type Exit = end | finish | leave(Text) | again(Text)
 
 pub type Link = node(Size) | exit(Exit)
 
@@ -28,6 +28,10 @@ pub fn flatten<Action: Owned + Copy>(statement: Statement<Action>) -> Fragment<A
     :branch(action, reads, if_true, if_false) => {
       fork(Step { kind: :test, action, reads, writes: [] }, flatten(if_true), flatten(if_false))
     }
+    :repeat(name, body) => looped(name, flatten(body))
+    :leave(name) => jump(:leave(name))
+    :again(name) => jump(:again(name))
+    :finish => jump(:finish)
   }
 }
 
@@ -39,10 +43,14 @@ fn flatten_all<Action: Owned + Copy>(
 ) -> Fragment<Action> {
   require from <= to <= body.size
 
-  if from == to { return Fragment { entry: :exit(:end), nodes: [] } }
+  if from == to { return jump(:end) }
   if to - from == 1 { return flatten(body[from]) }
   middle = from + (to - from) / 2
   chain(flatten_all(body, from, middle), flatten_all(body, middle, to))
+}
+
+fn jump<Action: Owned + Copy>(take exit: Exit) -> Fragment<Action> {
+  Fragment { entry: :exit(exit), nodes: [] }
 }
 
 fn single<Action: Owned + Copy>(take step: Step<Action>) -> Fragment<Action> {
@@ -61,6 +69,9 @@ fn chain<Action: Owned + Copy>(
   first: Fragment<Action>,
   second: Fragment<Action>,
 ) -> Fragment<Action> {
+  // Steps that can't be reached get no states.
+  if not first.exits().has(:end) { return first }
+
   late = Placement { offset: first.nodes.size }
   early = Placement { offset: 0, routes: [Route { exit: :end, to: late.link(second.entry) }] }
   Fragment { entry: early.link(first.entry), nodes: first.placed(early) + second.placed(late) }
@@ -79,6 +90,38 @@ fn fork<Action: Owned + Copy>(
   nodes.append(if_true.placed(early))
   nodes.append(if_false.placed(late))
   Fragment { entry: :node(0), nodes }
+}
+
+fn looped<Action: Owned + Copy>(name: Str, body: Fragment<Action>) -> Fragment<Action> {
+  // The stepper would have nothing to ask for, and would never return to its caller.
+  if body.entry == :exit(:end) or body.entry == :exit(:again(name)) {
+    fail ScriptError.empty_loop(name)
+  }
+
+  routes: List<Route> = [
+    Route { exit: :end, to: body.entry },
+    Route { exit: :again(name), to: body.entry },
+    Route { exit: :leave(name), to: :exit(:end) },
+  ]
+
+  placement = Placement { offset: 0, routes }
+  Fragment { entry: placement.link(body.entry), nodes: body.placed(placement) }
+}
+
+// Returns each way that the fragment can be left, once.
+pub fn Fragment.exits(self) -> List<Exit> {
+  var exits = List<Exit>()
+  note_exit(edit exits, @entry)
+  for node in @nodes {
+    note_exit(edit exits, node.next)
+    note_exit(edit exits, node.if_false)
+  }
+
+  exits
+}
+
+fn note_exit(edit exits: List<Exit>, link: Link) {
+  if link is :exit(exit) and not exits.has(exit) { exits.push(exit) }
 }
 
 fn Fragment.placed(self, placement: Placement) -> List<Node<Action>> {

@@ -19,7 +19,20 @@ pub type Machine<Action: Owned + Copy> {
   pub readonly states: Frozen<List<State<Action>>>,
 }
 
-pub fn compile<Action: Owned + Copy>(script: Statement<Action>) -> Machine<Action> {
+// Why a script can't be compiled.
+pub type ScriptError = no_such_loop(name: Text) | empty_loop(name: Text)
+
+ScriptError is Shown {
+  fn text(self) -> Text {
+    match self {
+      :no_such_loop(name) => "an exit names the loop \"{name}\", but isn't inside it"
+      :empty_loop(name) => "the loop \"{name}\" would go round forever without a step"
+    }
+  }
+}
+
+pub fn compile<Action: Owned + Copy>(script: Statement<Action>) -> Machine<Action>
+    fails ScriptError {
   whole = fragments.flatten(script)
   states = whole.nodes.map(node => State {
     step: node.step,
@@ -33,7 +46,8 @@ pub fn compile<Action: Owned + Copy>(script: Statement<Action>) -> Machine<Actio
 fn target_of(link: Link) -> Target {
   match link {
     :node(number) => :state(number)
-    :exit(:end) => :finished
+    :exit(:end) | :exit(:finish) => :finished
+    :exit(:leave(name)) | :exit(:again(name)) => fail ScriptError.no_such_loop(name)
   }
 }
 

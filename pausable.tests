@@ -36,3 +36,63 @@ test "both sides of a branch go on to what follows it" {
 
     """
 }
+
+test "a loop goes back to its start, and is left for what follows it" {
+  expect listing([
+    repeat_while("quiz", "has_more", body: [
+      pause("answer"),
+      branch("is_right", if_true: [again("quiz")]),
+      act("hint"),
+    ]),
+    act("score"),
+  ]) == """
+    start -> 0
+    0: test has_more -> 1, if false -> 4
+    1: pause answer -> 2
+    2: test is_right -> 0, if false -> 3
+    3: act hint -> 0
+    4: act score -> finished
+
+    """
+}
+
+test "an exit goes to the nearest loop of its name" {
+  expect listing([
+    repeat("a", [
+      act("outer"),
+      repeat("b", [
+        repeat("a", [branch("near", if_true: [leave("a")], if_false: [leave("b")])]),
+        branch("far", if_true: [again("a")], if_false: [finish()]),
+      ]),
+      leave("a"),
+    ]),
+    act("last"),
+  ]) == """
+    start -> 0
+    0: act outer -> 1
+    1: test near -> 2, if false -> 3
+    2: test far -> 0, if false -> finished
+    3: act last -> finished
+
+    """
+}
+
+test "steps that can't be reached get no states" {
+  expect listing([finish(), act("after the end")]) == "start -> finished\n"
+  expect listing([repeat("a", [pause("wait")]), act("after forever")])
+    == "start -> 0\n0: pause wait -> 0\n"
+}
+
+test "an exit has to be inside its loop" {
+  exit: Script = each(leave("b"), again("b"))
+  expect listing([exit]) fails :no_such_loop("b")
+  expect listing([repeat("a", [act("x"), exit])]) fails :no_such_loop("b")
+  expect listing([repeat("b", [leave("b")]), act("x"), exit]) fails :no_such_loop("b")
+}
+
+test "a loop that would go round without a step is refused" {
+  expect listing([repeat("a", [])]) fails :empty_loop("a")
+  expect listing([repeat("a", [again("a"), act("x")])]) fails :empty_loop("a")
+  expect listing([repeat("a", [repeat("b", [leave("b")])])]) fails :empty_loop("a")
+  expect listing([repeat("a", [leave("a")])]) == "start -> finished\n"
+}

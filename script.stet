@@ -7,6 +7,10 @@ pub type Statement<Action: Owned + Copy> =
   | pause(action: Action, writes: List<Text>)
   | sequence(List<Statement<Action>>)
   | branch(test: Action, reads: List<Text>, if_true: Statement<Action>, if_false: Statement<Action>)
+  | repeat(name: Text, body: Statement<Action>)
+  | leave(name: Text)
+  | again(name: Text)
+  | finish
 
 pub type Kind = act | test | pause
 
@@ -49,3 +53,30 @@ pub fn branch<Action: Owned + Copy>(
 ) -> Statement<Action> {
   :branch(test, reads, :sequence(if_true), :sequence(if_false))
 }
+
+// Runs a block over and over, until something in it exits.
+pub fn repeat<Action: Owned + Copy>(
+  take name: Text,
+  take body: List<Statement<Action>>,
+) -> Statement<Action> {
+  :repeat(name, :sequence(body))
+}
+
+// A loop that asks a test before each round, and ends when that's false.
+pub fn repeat_while<Action: Owned + Copy>(
+  name: Str,
+  take test: Action,
+  take reads: List<Text> = [],
+  take body: List<Statement<Action>> = [],
+) -> Statement<Action> {
+  repeat(name, [branch(test, reads, body, [leave(name)])])
+}
+
+// Exits the nearest loop around it that has this name, as `break` does.
+pub fn leave<Action: Owned + Copy>(take name: Text) -> Statement<Action> { :leave(name) }
+
+// Starts the next round of the nearest loop around it that has this name, as `continue` does.
+pub fn again<Action: Owned + Copy>(take name: Text) -> Statement<Action> { :again(name) }
+
+// Exits the whole script, as `return` does.
+pub fn finish<Action: Owned + Copy>() -> Statement<Action> { :finish }
