@@ -5,18 +5,25 @@
 import ./pausable { ScriptError, Statement, Step }
 
 // How a statement is left. `end` is by running past its last step.
-pub type Exit = end | finish | leave(Text) | again(Text)
+pub type Exit = end | finish | cancel | leave(Text) | again(Text)
 
 pub type Link = node(Size) | exit(Exit)
 
-pub data Node<Action: Owned + Copy> { step: Frozen<Step<Action>>, next: Link, if_false: Link }
+pub data Node<Action: Owned + Copy> {
+  step: Frozen<Step<Action>>,
+  next: Link,
+  if_false: Link,
+  on_cancel: Link,
+  on_give_up: Link,
+}
 
 // The entry is an exit if the statement is left before it reaches a step.
 pub data Fragment<Action: Owned + Copy> { entry: Link, nodes: List<Node<Action>> }
 
 // Where a fragment goes in a larger one: the number that its first node gets, and the links that
-// replace some of its exits. Its other exits stay open.
-data Placement { offset: Size, routes: List<Route> = [] }
+// replace some of its exits. Its other exits stay open. A copy of a cleanup also has the offset of
+// the copy that ends in a cancel.
+data Placement { offset: Size, routes: List<Route> = [], canceled_copy: Size? = none }
 
 data Route { exit: Exit, to: Link }
 
@@ -32,6 +39,7 @@ pub fn flatten<Action: Owned + Copy>(statement: Statement<Action>) -> Fragment<A
     :leave(name) => jump(:leave(name))
     :again(name) => jump(:again(name))
     :finish => jump(:finish)
+    :protect(body, cleanup) => protected(flatten(body), flatten(cleanup))
   }
 }
 
@@ -62,7 +70,13 @@ fn new_node<Action: Owned + Copy>(
   take next: Link,
   take if_false: Link,
 ) -> Node<Action> {
-  Node { step: Frozen.of(step), next, if_false }
+  Node {
+    step: Frozen.of(step),
+    next,
+    if_false,
+    on_cancel: :exit(:cancel),
+    on_give_up: :exit(:cancel),
+  }
 }
 
 fn chain<Action: Owned + Copy>(
@@ -108,6 +122,39 @@ fn looped<Action: Owned + Copy>(name: Str, body: Fragment<Action>) -> Fragment<A
   Fragment { entry: placement.link(body.entry), nodes: body.placed(placement) }
 }
 
+// The cleanup is copied once for each way out of the body, so that a state's number alone says
+// where the script goes afterward, and which variables it needs there.
+fn protected<Action: Owned + Copy>(
+  body: Fragment<Action>,
+  cleanup: Fragment<Action>,
+) -> Fragment<Action> {
+  // Such an exit would skip the rest of the cleanup, and could undo a cancel.
+  if cleanup.exits().any(exit => exit != :end and exit != :cancel) {
+    fail ScriptError.exit_from_cleanup
+  }
+
+  // The last copy is for a cancel, which can arrive during the cleanup even if the body has no
+  // step.
+  var exits = body.exits().filter(exit => exit != :cancel)
+  exits.push(:cancel)
+  canceled_copy = body.nodes.size + (exits.size - 1) * cleanup.nodes.size
+
+  var routes = List<Route>(), copies = List<Node<Action>>()
+  for exit in exits {
+    placement = Placement {
+      offset: body.nodes.size + copies.size,
+      routes: [Route { exit: :end, to: :exit(exit) }],
+      canceled_copy,
+    }
+
+    routes.push(Route { exit, to: placement.link(cleanup.entry) })
+    copies.append(cleanup.placed(placement))
+  }
+
+  placement = Placement { offset: 0, routes }
+  Fragment { entry: placement.link(body.entry), nodes: body.placed(placement) + copies }
+}
+
 // Returns each way that the fragment can be left, once.
 pub fn Fragment.exits(self) -> List<Exit> {
   var exits = List<Exit>()
@@ -115,6 +162,8 @@ pub fn Fragment.exits(self) -> List<Exit> {
   for node in @nodes {
     note_exit(edit exits, node.next)
     note_exit(edit exits, node.if_false)
+    note_exit(edit exits, node.on_cancel)
+    note_exit(edit exits, node.on_give_up)
   }
 
   exits
@@ -125,11 +174,22 @@ fn note_exit(edit exits: List<Exit>, link: Link) {
 }
 
 fn Fragment.placed(self, placement: Placement) -> List<Node<Action>> {
-  @nodes.map(node => Node {
+  List.filled_by(@nodes.size, number => placement.node(@nodes[number], number))
+}
+
+fn Placement.node<Action: Owned + Copy>(self, node: Node<Action>, number: Size) -> Node<Action> {
+  Node {
     step: node.step,
-    next: placement.link(node.next),
-    if_false: placement.link(node.if_false),
-  })
+    next: @link(node.next),
+    if_false: @link(node.if_false),
+    // A cancel doesn't cut a cleanup short. It moves to the same step in the canceled copy.
+    on_cancel: if @canceled_copy is some(offset) {
+      :node(offset + number)
+    } else {
+      @link(node.on_cancel)
+    },
+    on_give_up: @link(node.on_give_up),
+  }
 }
 
 fn Placement.link(self, link: Link) -> Link {

@@ -7,11 +7,18 @@ part script
 import ./fragments { Link }
 
 // Where a script goes from a state.
-pub type Target = state(Size) | finished
+pub type Target = state(Size) | finished | canceled
 
 // A place where a script waits for the caller to do one step. A test that's false leads to
-// `if_false`, and for other steps that's the same as `next`.
-pub data State<Action: Owned + Copy> { step: Frozen<Step<Action>>, next: Target, if_false: Target }
+// `if_false`, and for other steps that's the same as `next`. Outside a cleanup, `on_cancel` is the
+// same as `on_give_up`.
+pub data State<Action: Owned + Copy> {
+  step: Frozen<Step<Action>>,
+  next: Target,
+  if_false: Target,
+  on_cancel: Target,
+  on_give_up: Target,
+}
 
 // A compiled script. A state's number is its position in `states`.
 pub type Machine<Action: Owned + Copy> {
@@ -20,13 +27,14 @@ pub type Machine<Action: Owned + Copy> {
 }
 
 // Why a script can't be compiled.
-pub type ScriptError = no_such_loop(name: Text) | empty_loop(name: Text)
+pub type ScriptError = no_such_loop(name: Text) | empty_loop(name: Text) | exit_from_cleanup
 
 ScriptError is Shown {
   fn text(self) -> Text {
     match self {
       :no_such_loop(name) => "an exit names the loop \"{name}\", but isn't inside it"
       :empty_loop(name) => "the loop \"{name}\" would go round forever without a step"
+      :exit_from_cleanup => "an exit leads out of a cleanup, which has to run to its end"
     }
   }
 }
@@ -38,6 +46,8 @@ pub fn compile<Action: Owned + Copy>(script: Statement<Action>) -> Machine<Actio
     step: node.step,
     next: target_of(node.next),
     if_false: target_of(node.if_false),
+    on_cancel: target_of(node.on_cancel),
+    on_give_up: target_of(node.on_give_up),
   })
 
   Machine { entry: target_of(whole.entry), states: Frozen.of(states) }
@@ -47,11 +57,13 @@ fn target_of(link: Link) -> Target {
   match link {
     :node(number) => :state(number)
     :exit(:end) | :exit(:finish) => :finished
+    :exit(:cancel) => :canceled
     :exit(:leave(name)) | :exit(:again(name)) => fail ScriptError.no_such_loop(name)
   }
 }
 
-// Returns the states as text for a person to read, one to a line. `describe` names an action.
+// Returns the states as text for a person to read, one to a line. `describe` names an action. A
+// cancel is left out if it ends the script at once, and giving up if it's the same as a cancel.
 pub fn Machine.listing(self, describe: fn(Action) -> Text) -> Text {
   var text = "start -> {@entry}\n"
   for number, state in @states.value {
@@ -59,6 +71,8 @@ pub fn Machine.listing(self, describe: fn(Action) -> Text) -> Text {
     text.add("{name_list("reads", state.step.reads)}{name_list("writes", state.step.writes)}")
     text.add(" -> {state.next}")
     if state.step.kind is :test { text.add(", if false -> {state.if_false}") }
+    if state.on_cancel != :canceled { text.add(", on cancel -> {state.on_cancel}") }
+    if state.on_give_up != state.on_cancel { text.add(", on give up -> {state.on_give_up}") }
     text.add("\n")
   }
 
@@ -74,6 +88,7 @@ Target is Shown {
     match self {
       :state(number) => "{number}"
       :finished => "finished"
+      :canceled => "canceled"
     }
   }
 }

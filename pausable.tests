@@ -96,3 +96,40 @@ test "a loop that would go round without a step is refused" {
   expect listing([repeat("a", [repeat("b", [leave("b")])])]) fails :empty_loop("a")
   expect listing([repeat("a", [leave("a")])]) == "start -> finished\n"
 }
+
+test "a cleanup has a copy for each way out of its block" {
+  expect listing([
+    protect([branch("is_empty", if_true: [finish()]), pause("wait")], cleanup: [act("close")]),
+    act("report"),
+  ]) == """
+    start -> 0
+    0: test is_empty -> 2, if false -> 1, on cancel -> 4
+    1: pause wait -> 3, on cancel -> 4
+    2: act close -> finished, on cancel -> 4, on give up -> canceled
+    3: act close -> 5, on cancel -> 4, on give up -> canceled
+    4: act close -> canceled, on cancel -> 4, on give up -> canceled
+    5: act report -> finished
+
+    """
+}
+
+test "an exit passes through the cleanups inside its loop, and no others" {
+  inner: Script = protect([act("work"), leave("a")], cleanup: [act("inner")])
+  expect listing([protect([repeat("a", [inner]), act("rest")], cleanup: [act("outer")])]) == """
+    start -> 0
+    0: act work -> 1, on cancel -> 2
+    1: act inner -> 3, on cancel -> 2, on give up -> 5
+    2: act inner -> 5, on cancel -> 2, on give up -> 5
+    3: act rest -> 4, on cancel -> 5
+    4: act outer -> finished, on cancel -> 5, on give up -> canceled
+    5: act outer -> canceled, on cancel -> 5, on give up -> canceled
+
+    """
+}
+
+test "no exit may lead out of a cleanup, but one may stay inside it" {
+  exit: Script = each(leave("a"), again("a"), finish())
+  cleanup: List<Script> = [branch("is_late", if_true: [exit])]
+  expect listing([repeat("a", [protect([act("x")], cleanup)])]) fails :exit_from_cleanup
+  expect listing([protect([], cleanup: [repeat("a", [leave("a")])])]) == "start -> finished\n"
+}

@@ -11,6 +11,7 @@ pub type Statement<Action: Owned + Copy> =
   | leave(name: Text)
   | again(name: Text)
   | finish
+  | protect(body: Statement<Action>, cleanup: Statement<Action>)
 
 pub type Kind = act | test | pause
 
@@ -80,3 +81,12 @@ pub fn again<Action: Owned + Copy>(take name: Text) -> Statement<Action> { :agai
 
 // Exits the whole script, as `return` does.
 pub fn finish<Action: Owned + Copy>() -> Statement<Action> { :finish }
+
+// Runs a block, and then its cleanup however the block is left, as `try` and `finally` do. The
+// cleanup may pause, but no exit may lead out of it.
+pub fn protect<Action: Owned + Copy>(
+  take body: List<Statement<Action>>,
+  take cleanup: List<Statement<Action>>,
+) -> Statement<Action> {
+  :protect(:sequence(body), :sequence(cleanup))
+}
