@@ -2,7 +2,7 @@
 
 pub module
 
-part script
+part script, stepper
 
 import ./fragments { Link }
 
@@ -22,6 +22,7 @@ pub data State<Action: Owned + Copy> {
 
 // A compiled script. A state's number is its position in `states`.
 pub type Machine<Action: Owned + Copy> {
+  pub readonly inputs: List<Text>,
   pub readonly entry: Target,
   pub readonly states: Frozen<List<State<Action>>>,
 }
@@ -39,8 +40,11 @@ ScriptError is Shown {
   }
 }
 
-pub fn compile<Action: Owned + Copy>(script: Statement<Action>) -> Machine<Action>
-    fails ScriptError {
+// `inputs` names the variables that have a value when the script starts.
+pub fn compile<Action: Owned + Copy>(
+  script: Statement<Action>,
+  take inputs: List<Text> = [],
+) -> Machine<Action> fails ScriptError {
   whole = fragments.flatten(script)
   states = whole.nodes.map(node => State {
     step: node.step,
@@ -50,7 +54,7 @@ pub fn compile<Action: Owned + Copy>(script: Statement<Action>) -> Machine<Actio
     on_give_up: target_of(node.on_give_up),
   })
 
-  Machine { entry: target_of(whole.entry), states: Frozen.of(states) }
+  Machine { inputs, entry: target_of(whole.entry), states: Frozen.of(states) }
 }
 
 fn target_of(link: Link) -> Target {
