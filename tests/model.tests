@@ -1,0 +1,166 @@
+// Compares the stepper with an interpreter that walks the tree, and shares no code with the
+// package.
+
+import pausable { Stepper }
+import random
+import ./samples { Reply, Script }
+
+// The nth reply writes 100 * n, 100 * n + 1 and so on, so a value shows where it came from.
+type Interpreter {
+  replies: List<Reply>,
+  variables: Map<Text, Int>,
+  log: List<Text> = [],
+  open_cleanups: Int = 0,
+  is_cancel_waiting: Bool = false,
+}
+
+type Signal = carry_on | leave(Text) | again(Text) | finish | cancel | out_of_replies
+
+const inputs: List<Int> = [-1, -2, -3, -4]
+
+fn interpret(script: Script, replies: [Reply]) -> List<Text> {
+  variables: Map<Text, Int> = Map.of_pairs([("a", -1), ("b", -2), ("c", -3), ("d", -4)])
+  var interpreter = Interpreter { replies, variables }
+  match interpreter.run(script) {
+    :carry_on | :finish => interpreter.log.push("finished")
+    :cancel => interpreter.log.push("canceled")
+    :out_of_replies => {}
+    :leave(name) | :again(name) => panic("no loop is named {name}")
+  }
+
+  interpreter.log
+}
+
+fn Interpreter.run(edit self, script: Script) -> Signal {
+  match script {
+    :act(action, reads, writes) => signal_of(@ask(action, reads, writes))
+    :pause(action, writes) => signal_of(@ask(action, [], writes))
+    :branch(test, reads, if_true, if_false) => match @ask(test, reads, []) {
+      some(:yes) => @run(if_true)
+      some(:no) => @run(if_false)
+      other => signal_of(other)
+    }
+    :sequence(body) => {
+      for statement in body {
+        signal = @run(statement)
+        if signal != :carry_on { return signal }
+      }
+
+      :carry_on
+    }
+    :repeat(name, body) => loop {
+      signal = @run(body)
+      if signal == :leave(name) { return :carry_on }
+      if signal != :carry_on and signal != :again(name) { return signal }
+    }
+    :leave(name) => :leave(name)
+    :again(name) => :again(name)
+    :finish => :finish
+    :protect(body, cleanup) => {
+      signal = @run(body)
+      if signal == :out_of_replies { return signal }
+      @open_cleanups += 1
+      cleanup_signal = @run(cleanup)
+      @open_cleanups -= 1
+      if cleanup_signal != :carry_on { return cleanup_signal }
+      if @is_cancel_waiting and @open_cleanups == 0 { :cancel } else { signal }
+    }
+  }
+}
+
+fn signal_of(reply: Reply?) -> Signal {
+  match reply {
+    some(:yes) | some(:no) => :carry_on
+    some(:cancel) | some(:give_up) => :cancel
+    none => :out_of_replies
+  }
+}
+
+fn Interpreter.ask(edit self, action: Str, reads: [Text], writes: [Text]) -> Reply? {
+  loop {
+    turn = @log.size
+    @log.push("{action} {reads.map(name => @variables.get(name) else panic("no {name}"))}")
+    reply = try @replies.get(turn)
+    if reply is :cancel and @open_cleanups > 0 {
+      @is_cancel_waiting = true
+      continue
+    }
+
+    if reply is :yes | :no {
+      for index, name in writes { @variables[name] = 100 * turn + index }
+    }
+
+    return reply
+  }
+}
+
+type Run = Stepper<Text, Int>
+
+fn describe(run: Run) -> Text {
+  match run.request() {
+    :act(action, values) | :test(action, values) => "{action} {values}"
+    :pause(action) => "{action} []"
+    :finished => "finished"
+    :canceled => "canceled"
+  }
+}
+
+fn send(edit run: Run, machine: pausable.Machine<Text>, reply: Reply, turn: Int) {
+  :state(number) = run.at else panic("the script has ended")
+  step = machine.states[number].step
+  match reply {
+    :cancel => run.cancel()
+    :give_up => run.give_up()
+    _ if step.kind is :test => run.decide(reply is :yes)
+    _ => run.advance(List.filled_by(step.writes.size, index => 100 * turn + index))
+  }
+}
+
+fn step_through(machine: pausable.Machine<Text>, replies: [Reply]) -> List<Text> {
+  var run: Run = machine.start(inputs)
+  var log: List<Text> = [describe(run)]
+  for turn, reply in replies {
+    if run.at is not :state(_) { break }
+    send(edit run, machine, reply, turn)
+    log.push(describe(run))
+  }
+
+  log
+}
+
+test "the states ask for the same steps, with the same values, as the script" (seed: u64) {
+  var rng = random.new(seed)
+  script = samples.script(edit rng)
+  machine = pausable.compile(script, samples.variables)
+  for _ in 0..10 {
+    replies = samples.replies(edit rng)
+    expect step_through(machine, replies) == interpret(script, replies)
+  }
+}
+
+// This only watches the requests, so it doesn't depend on the interpreter's idea of a cleanup.
+test "each entered cleanup runs exactly once, innermost first" (seed: u64) {
+  var rng = random.new(seed)
+  machine = pausable.compile(samples.script(edit rng, is_marked: true), samples.variables)
+  for _ in 0..10 {
+    replies = samples.replies(edit rng)
+    log = step_through(machine, replies)
+    var entered = List<Text>()
+    for turn, line in log {
+      // A step in a cleanup is still requested after a cancel.
+      if turn > 0 and replies[turn - 1] is :cancel and line == log[turn - 1] { continue }
+      if line.strip_prefix("enter ") is some(block) { entered.push(block) }
+      if line.strip_prefix("clean ") is some(block) { expect entered.pop() == block }
+      if line == "finished" or line == "canceled" { expect entered.is_empty() }
+    }
+  }
+}
+
+test "a canceled script never finishes, and giving up each step brings it to an end" (seed: u64) {
+  var rng = random.new(seed)
+  machine = pausable.compile(samples.script(edit rng), samples.variables)
+  replies = samples.replies(edit rng) + List.filled(machine.states.size + 1, Reply.give_up)
+  log = step_through(machine, replies)
+  was_stopped = replies[..log.size - 1].any(reply => reply is :cancel | :give_up)
+  expect log.last() == if was_stopped { "canceled" } else { "finished" }
+}
