@@ -5,6 +5,7 @@ pub module
 part script, stepper
 
 import ./fragments { Link }
+import ./liveness
 
 // Where a script goes from a state.
 pub type Target = state(Size) | finished | canceled
@@ -18,6 +19,8 @@ pub data State<Action: Owned + Copy> {
   if_false: Target,
   on_cancel: Target,
   on_give_up: Target,
+  // For a pause, the variables that a later step may read. It's empty for other steps.
+  saves: List<Text> = [],
 }
 
 // A compiled script. A state's number is its position in `states`.
@@ -28,7 +31,11 @@ pub type Machine<Action: Owned + Copy> {
 }
 
 // Why a script can't be compiled.
-pub type ScriptError = no_such_loop(name: Text) | empty_loop(name: Text) | exit_from_cleanup
+pub type ScriptError =
+  | no_such_loop(name: Text)
+  | empty_loop(name: Text)
+  | exit_from_cleanup
+  | unset_variable(name: Text)
 
 ScriptError is Shown {
   fn text(self) -> Text {
@@ -36,6 +43,7 @@ ScriptError is Shown {
       :no_such_loop(name) => "an exit names the loop \"{name}\", but isn't inside it"
       :empty_loop(name) => "the loop \"{name}\" would go round forever without a step"
       :exit_from_cleanup => "an exit leads out of a cleanup, which has to run to its end"
+      :unset_variable(name) => "the variable \"{name}\" may be read before it's written"
     }
   }
 }
@@ -46,7 +54,8 @@ pub fn compile<Action: Owned + Copy>(
   take inputs: List<Text> = [],
 ) -> Machine<Action> fails ScriptError {
   whole = fragments.flatten(script)
-  states = whole.nodes.map(node => State {
+  entry = target_of(whole.entry)
+  var states = whole.nodes.map(node => State {
     step: node.step,
     next: target_of(node.next),
     if_false: target_of(node.if_false),
@@ -54,7 +63,13 @@ pub fn compile<Action: Owned + Copy>(
     on_give_up: target_of(node.on_give_up),
   })
 
-  Machine { inputs, entry: target_of(whole.entry), states: Frozen.of(states) }
+  needs = liveness.find_needs(states, entry)
+  for name in needs.at_entry {
+    if not inputs.has(name) { fail :unset_variable(name) }
+  }
+
+  for number, edit state in states { state.saves = needs.at_pauses[number] }
+  Machine { inputs, entry, states: Frozen.of(states) }
 }
 
 fn target_of(link: Link) -> Target {
@@ -73,7 +88,7 @@ pub fn Machine.listing(self, describe: fn(Action) -> Text) -> Text {
   for number, state in @states.value {
     text.add("{number}: {state.step.kind.name} {describe(state.step.action)}")
     text.add("{name_list("reads", state.step.reads)}{name_list("writes", state.step.writes)}")
-    text.add(" -> {state.next}")
+    text.add("{name_list("saves", state.saves)} -> {state.next}")
     if state.step.kind is :test { text.add(", if false -> {state.if_false}") }
     if state.on_cancel != :canceled { text.add(", on cancel -> {state.on_cancel}") }
     if state.on_give_up != state.on_cancel { text.add(", on give up -> {state.on_give_up}") }

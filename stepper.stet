@@ -54,7 +54,9 @@ pub fn Stepper.request(self) -> Request<Action, Value> {
     :canceled => :canceled
     :state(number) => {
       step = @states[number].step
-      values = step.reads.map(name => @variables.get(name) else panic("{name} has no value"))
+      values = step.reads.map(
+        name => @variables.get(name) else panic("compile and restore see that {name} has a value")
+      )
       match step.kind {
         :act => :act(step.action, values)
         :test => :test(step.action, values)

@@ -164,3 +164,32 @@ test "a canceled script never finishes, and giving up each step brings it to an 
   was_stopped = replies[..log.size - 1].any(reply => reply is :cancel | :give_up)
   expect log.last() == if was_stopped { "canceled" } else { "finished" }
 }
+
+// Searches forward for a step that reads the variable, where the package searches backward.
+fn may_be_read(machine: pausable.Machine<Text>, from: Size, name: Str) -> Bool {
+  var reached: List<pausable.Target> = [:state(from)], index = 0
+  while reached.get(index) is some(target) {
+    index += 1
+    :state(number) = target else continue
+    state = machine.states[number]
+    if state.step.reads.has(name) { return true }
+    reached.push_unique(state.on_cancel)
+    reached.push_unique(state.on_give_up)
+    if not state.step.writes.has(name) {
+      reached.push_unique(state.next)
+      reached.push_unique(state.if_false)
+    }
+  }
+
+  false
+}
+
+test "a pause saves just the variables that a later step may read" (seed: u64) {
+  var rng = random.new(seed)
+  machine = pausable.compile(samples.script(edit rng), samples.variables)
+  for number, state in machine.states.value {
+    expect state.saves.sorted() == samples.variables.filter(name => {
+      state.step.kind is :pause and may_be_read(machine, number, name)
+    })
+  }
+}
