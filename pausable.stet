@@ -2,7 +2,7 @@
 
 pub module
 
-part script, stepper
+part script, stepper, saving
 
 import ./fragments { Link }
 import ./liveness
@@ -28,6 +28,8 @@ pub type Machine<Action: Owned + Copy> {
   pub readonly inputs: List<Text>,
   pub readonly entry: Target,
   pub readonly states: Frozen<List<State<Action>>>,
+  // A hash of the states, apart from their actions. A save only fits a machine of the same shape.
+  pub readonly shape: Text,
 }
 
 // Why a script can't be compiled.
@@ -69,7 +71,7 @@ pub fn compile<Action: Owned + Copy>(
   }
 
   for number, edit state in states { state.saves = needs.at_pauses[number] }
-  Machine { inputs, entry, states: Frozen.of(states) }
+  Machine { inputs, entry, shape: shape_of(states), states: Frozen.of(states) }
 }
 
 fn target_of(link: Link) -> Target {

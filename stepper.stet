@@ -15,6 +15,7 @@ pub type StepError =
   | has_ended
   | needs_decision
   | not_a_test
+  | not_paused
   | wrong_value_count(expected: Size, given: Size)
 
 StepError is Shown {
@@ -23,6 +24,7 @@ StepError is Shown {
       :has_ended => "the script has ended"
       :needs_decision => "the script is at a test, which is answered with decide"
       :not_a_test => "the script isn't at a test, so there's nothing to decide"
+      :not_paused => "the script can only be saved at a pause"
       :wrong_value_count(expected, given) => {
         "the script needs {expected.with_noun("value", "values")} here, but was given {given}"
       }
@@ -33,6 +35,7 @@ StepError is Shown {
 // One run of a script. It shares its machine's states, so it's cheap to have many.
 pub type Stepper<Action: Owned + Copy, Value: Owned + Copy> {
   states: Frozen<List<State<Action>>>,
+  shape: Text,
   pub readonly at: Target,
   variables: Map<Text, Value>,
 }
@@ -44,7 +47,7 @@ pub fn Machine.start<Action: Owned + Copy, Value: Owned + Copy>(
 ) -> Stepper<Action, Value> fails StepError {
   var variables = Map<Text, Value>()
   assign(edit variables, @inputs, inputs)
-  Stepper { states: @states, at: @entry, variables }
+  Stepper { states: @states, shape: @shape, at: @entry, variables }
 }
 
 // Says what the script needs next. Asking again gives the same answer, until the caller replies.
@@ -54,9 +57,7 @@ pub fn Stepper.request(self) -> Request<Action, Value> {
     :canceled => :canceled
     :state(number) => {
       step = @states[number].step
-      values = step.reads.map(
-        name => @variables.get(name) else panic("compile and restore see that {name} has a value")
-      )
+      values = step.reads.map(name => @value_of(name))
       match step.kind {
         :act => :act(step.action, values)
         :test => :test(step.action, values)
@@ -94,6 +95,10 @@ pub fn Stepper.cancel(edit self) {
 // always drops the step, and in a cleanup it drops the rest of that cleanup too.
 pub fn Stepper.give_up(edit self) {
   if @at is :state(number) { @at = @states[number].on_give_up }
+}
+
+fn Stepper.value_of(self, name: Str) -> Value {
+  @variables.get(name) else panic("compile and restore make sure that {name} has a value")
 }
 
 fn assign<Value: Owned + Copy>(edit variables: Map<Text, Value>, names: [Text], values: [Value]) {

@@ -1,7 +1,8 @@
 // Compares the stepper with an interpreter that walks the tree, and shares no code with the
 // package.
 
-import pausable { Stepper }
+import json
+import pausable { Saved, Stepper }
 import random
 import ./samples { Reply, Script }
 
@@ -116,11 +117,20 @@ fn send(edit run: Run, machine: pausable.Machine<Text>, reply: Reply, turn: Int)
   }
 }
 
-fn step_through(machine: pausable.Machine<Text>, replies: [Reply]) -> List<Text> {
+// If it's forgetful, it replaces the run at each pause with one that's restored from JSON.
+fn step_through(
+  machine: pausable.Machine<Text>,
+  replies: [Reply],
+  is_forgetful: Bool = false,
+) -> List<Text> {
   var run: Run = machine.start(inputs)
   var log: List<Text> = [describe(run)]
   for turn, reply in replies {
     if run.at is not :state(_) { break }
+    if is_forgetful and run.request() is :pause(_) {
+      run = machine.restore(json.decode<Saved<Int>>(json.encode(run.save())))
+    }
+
     send(edit run, machine, reply, turn)
     log.push(describe(run))
   }
@@ -134,7 +144,9 @@ test "the states ask for the same steps, with the same values, as the script" (s
   machine = pausable.compile(script, samples.variables)
   for _ in 0..10 {
     replies = samples.replies(edit rng)
-    expect step_through(machine, replies) == interpret(script, replies)
+    expected = interpret(script, replies)
+    expect step_through(machine, replies) == expected
+    expect step_through(machine, replies, is_forgetful: true) == expected
   }
 }
 

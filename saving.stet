@@ -1,0 +1,68 @@
+// Turns a paused run into plain data, and back.
+
+part of pausable
+
+import bytes { Bytes }
+import fnv
+import json { Json }
+
+// A paused script. `shape` is its machine's, and `variables` has just the state's `saves`.
+pub data Saved<Value: Owned + Copy> { shape: Text, state: Size, variables: Map<Text, Value> }
+
+pub Saved<Value: Json> is Json
+pub Saved<Value: Bytes<For>> is Bytes
+
+// Why a save doesn't fit a machine.
+pub type RestoreError = different_script | not_a_pause(state: Size) | wrong_variables
+
+RestoreError is Shown {
+  fn text(self) -> Text {
+    match self {
+      :different_script => "the save is from a different script"
+      :not_a_pause(state) => "the save is at state {state}, which isn't a pause"
+      :wrong_variables => "the save doesn't have the variables that its pause keeps"
+    }
+  }
+}
+
+// Returns all that's needed to carry on later. The run has to be at a pause.
+pub fn Stepper.save(self) -> Saved<Value> fails StepError {
+  :state(number) = @at else fail :has_ended
+  state = @states[number]
+  if state.step.kind is not :pause { fail :not_paused }
+
+  var variables = Map<Text, Value>()
+  for name in state.saves { variables[name] = @value_of(name) }
+  Saved { shape: @shape, state: number, variables }
+}
+
+// Returns a run that's waiting at the pause where it was saved.
+pub fn Machine.restore<Action: Owned + Copy, Value: Owned + Copy>(
+  self,
+  take saved: Saved<Value>,
+) -> Stepper<Action, Value> fails RestoreError {
+  if saved.shape != @shape { fail :different_script }
+  state = @states.get(saved.state) else fail :not_a_pause(saved.state)
+  if state.step.kind is not :pause { fail :not_a_pause(saved.state) }
+  if saved.variables.size != state.saves.size
+      or not state.saves.all(name => saved.variables.has(name)) {
+    fail :wrong_variables
+  }
+
+  Stepper { states: @states, shape: @shape, at: :state(saved.state), variables: saved.variables }
+}
+
+// Hashes all but the actions, so that a script's wording can change without spoiling its saves.
+// Any change to what's hashed makes every existing save be refused.
+fn shape_of<Action: Owned + Copy>(states: [State<Action>]) -> Text {
+  var hash = fnv.hash_64("")
+  for state in states {
+    step = state.step
+    var line = "{step.kind.name} {state.next} {state.if_false} {state.on_cancel} {state.on_give_up}"
+    for name in step.reads { line.add(" <{name.size}:{name}") }
+    for name in step.writes { line.add(" >{name.size}:{name}") }
+    hash = fnv.hash_64("{line};", hash)
+  }
+
+  hash.hex(16)
+}
