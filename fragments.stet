@@ -27,20 +27,29 @@ data Placement { offset: Size, routes: List<Route> = [], canceled_copy: Size? = 
 
 data Route { exit: Exit, to: Link }
 
-pub fn flatten<Action: Owned + Copy>(statement: Statement<Action>) -> Fragment<Action> {
-  match statement {
+pub fn flatten<Action: Owned + Copy>(
+  statement: Statement<Action>,
+  max_states: Int,
+) -> Fragment<Action> {
+  fragment: Fragment<Action> = match statement {
     :act(action, reads, writes) => single(Step { kind: :act, action, reads, writes })
     :pause(action, writes) => single(Step { kind: :pause, action, reads: [], writes })
-    :sequence(body) => flatten_all(body, 0, body.size)
+    :sequence(body) => flatten_all(body, 0, body.size, max_states)
     :branch(action, reads, if_true, if_false) => {
-      fork(Step { kind: :test, action, reads, writes: [] }, flatten(if_true), flatten(if_false))
+      test = Step { kind: :test, action, reads, writes: [] }
+      fork(test, flatten(if_true, max_states), flatten(if_false, max_states))
     }
-    :repeat(name, body) => looped(name, flatten(body))
+    :repeat(name, body) => looped(name, flatten(body, max_states))
     :leave(name) => jump(:leave(name))
     :again(name) => jump(:again(name))
     :finish => jump(:finish)
-    :protect(body, cleanup) => protected(flatten(body), flatten(cleanup))
+    :protect(body, cleanup) => {
+      protected(flatten(body, max_states), flatten(cleanup, max_states), max_states)
+    }
   }
+
+  check_size(fragment.nodes.size, max_states)
+  fragment
 }
 
 // Joins by halves, since adding one statement at a time would move the early nodes once for each.
@@ -48,13 +57,21 @@ fn flatten_all<Action: Owned + Copy>(
   body: [Statement<Action>],
   from: Size,
   to: Size,
+  max_states: Int,
 ) -> Fragment<Action> {
   require from <= to <= body.size
 
   if from == to { return jump(:end) }
-  if to - from == 1 { return flatten(body[from]) }
+  if to - from == 1 { return flatten(body[from], max_states) }
   middle = from + (to - from) / 2
-  chain(flatten_all(body, from, middle), flatten_all(body, middle, to))
+  fragment =
+    chain(flatten_all(body, from, middle, max_states), flatten_all(body, middle, to, max_states))
+  check_size(fragment.nodes.size, max_states)
+  fragment
+}
+
+fn check_size(size: Int, max_states: Int) {
+  if size > max_states { fail ScriptError.too_many_states(max_states) }
 }
 
 fn jump<Action: Owned + Copy>(take exit: Exit) -> Fragment<Action> {
@@ -127,6 +144,7 @@ fn looped<Action: Owned + Copy>(name: Str, body: Fragment<Action>) -> Fragment<A
 fn protected<Action: Owned + Copy>(
   body: Fragment<Action>,
   cleanup: Fragment<Action>,
+  max_states: Int,
 ) -> Fragment<Action> {
   // Such an exit would skip the rest of the cleanup, and could undo a cancel.
   if cleanup.exits().any(exit => exit != :end and exit != :cancel) {
@@ -138,6 +156,7 @@ fn protected<Action: Owned + Copy>(
   var exits = body.exits().filter(exit => exit != :cancel)
   exits.push(:cancel)
   canceled_copy = body.nodes.size + (exits.size - 1) * cleanup.nodes.size
+  check_size(canceled_copy + cleanup.nodes.size, max_states)
 
   var routes = List<Route>(), copies = List<Node<Action>>()
   for exit in exits {

@@ -38,6 +38,7 @@ pub type ScriptError =
   | empty_loop(name: Text)
   | exit_from_cleanup
   | unset_variable(name: Text)
+  | too_many_states(max_states: Int)
 
 ScriptError is Shown {
   fn text(self) -> Text {
@@ -46,16 +47,19 @@ ScriptError is Shown {
       :empty_loop(name) => "the loop \"{name}\" would go round forever without a step"
       :exit_from_cleanup => "an exit leads out of a cleanup, which has to run to its end"
       :unset_variable(name) => "the variable \"{name}\" may be read before it's written"
+      :too_many_states(limit) => "the script has more states than max_states, which is {limit}"
     }
   }
 }
 
-// `inputs` names the variables that have a value when the script starts.
+// `inputs` names the variables that have a value when the script starts. Set `max_states` for a
+// script from outside, since cleanups that are nested inside cleanups multiply the states.
 pub fn compile<Action: Owned + Copy>(
   script: Statement<Action>,
   take inputs: List<Text> = [],
+  max_states: Int = Int.max_value(),
 ) -> Machine<Action> fails ScriptError {
-  whole = fragments.flatten(script)
+  whole = fragments.flatten(script, max_states)
   entry = target_of(whole.entry)
   var states = whole.nodes.map(node => State {
     step: node.step,

@@ -133,3 +133,20 @@ test "no exit may lead out of a cleanup, but one may stay inside it" {
   expect listing([repeat("a", [protect([act("x")], cleanup)])]) fails :exit_from_cleanup
   expect listing([protect([], cleanup: [repeat("a", [leave("a")])])]) == "start -> finished\n"
 }
+
+test "max_states stops nested cleanups before they fill the memory" {
+  var script: Script = act("last")
+  for _ in 0..100 { script = protect([act("work")], cleanup: [script]) }
+  expect compile(script, max_states: 1000) fails :too_many_states(1000)
+}
+
+test "a script may have exactly max_states" {
+  script: Script = each(
+    sequence([act("a"), act("b"), act("c")]),
+    branch("a", if_true: [act("b")], if_false: [act("c")]),
+    protect([act("a")], cleanup: [act("b")]),
+  )
+
+  expect compile(script, max_states: 3).states.size == 3
+  expect compile(script, max_states: 2) fails :too_many_states(2)
+}
