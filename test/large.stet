@@ -1,0 +1,63 @@
+// Compiles and runs scripts that are far longer, deeper and wider than hand-written ones.
+
+import ../pausable { Statement, Stepper, act, branch, pause, protect }
+
+type Script = Statement<Int>
+type Run = Stepper<Int, Int>
+
+fn check(is_true: Bool, what: Str) {
+  if not is_true { panic("expected that {what}") }
+}
+
+fn long_script(blocks: Size) {
+  script: Script = pausable.sequence(List.filled_by(blocks, n => {
+    protect([pause(n, ["v{n}"]), act(n, ["v{n}"])], cleanup: [act(n)])
+  }))
+
+  machine = pausable.compile(script)
+  var run: Run = machine.start()
+  for n in 0..blocks {
+    saved = run.save()
+    check(saved.variables.is_empty(), "no earlier block's variable is saved")
+    run = machine.restore(saved)
+    run.advance([-n])
+    check(run.request() == :act(n, [-n]), "the block reads its own variable")
+    run.advance()
+    run.advance()
+  }
+
+  check(run.request() == :finished, "the long script finishes")
+}
+
+fn deep_script(depth: Size) {
+  var script: Script = pause(-1)
+  for n in 0..depth {
+    script = protect([branch(n, if_true: [script])], cleanup: [act(n)])
+  }
+
+  var run: Run = pausable.compile(script).start()
+  for _ in 0..depth { run.decide(true) }
+  run.cancel()
+  for n in 0..depth {
+    check(run.request() == :act(n, []), "the innermost cleanup is next")
+    run.advance()
+  }
+
+  check(run.request() == :canceled, "the deep script is canceled")
+}
+
+fn wide_script(width: Size) {
+  pauses: List<Script> = List.filled_by(width, n => pause(n, ["v{n}"]))
+  reads: List<Script> = List.filled_by(width, n => act(n, ["v{n}"]))
+  var run: Run = pausable.compile(pausable.sequence(pauses + reads)).start()
+  for n in 0..width {
+    check(run.save().variables.size == n, "every answer so far is saved")
+    run.advance([n])
+  }
+}
+
+fn main() {
+  long_script(100_000)
+  deep_script(1_000)
+  wide_script(1_000)
+}
