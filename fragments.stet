@@ -2,6 +2,9 @@
 // list of nodes with some links left open as exits. The statement around it moves those nodes into
 // its own list, and connects the exits that it's responsible for.
 
+part proofs/fragments
+
+import ./meaning { Input, Outcome, after_cleanup, ask, play, play_all, weight }
 import ./pausable { ScriptError, Statement, Step }
 
 // How a statement is left. `end` is by running past its last step.
@@ -31,15 +34,32 @@ pub fn flatten<Action: Owned + Copy>(
   statement: Statement<Action>,
   max_states: Int,
 ) -> Fragment<Action> {
+  decreases (weight(statement), 0)
+
+  claim terminates
+  claim if succeeds { result.is_sound() }
+  claim if succeeds {
+    every input: Input { identical(result.run(input), play(statement, input)) }
+  }
+
   fragment: Fragment<Action> = match statement {
     :act(action, reads, writes) => single(Step { kind: :act, action, reads, writes })
     :pause(action, writes) => single(Step { kind: :pause, action, reads: [], writes })
+    // allow(deep-input): it only goes as deep as the tree that the caller built.
     :sequence(body) => flatten_all(body, 0, body.size, max_states)
     :branch(action, reads, if_true, if_false) => {
       test = Step { kind: :test, action, reads, writes: [] }
       fork(test, flatten(if_true, max_states), flatten(if_false, max_states))
     }
-    :repeat(name, body) => looped(name, flatten(body, max_states))
+    :repeat(name, body) => {
+      round = flatten(body, max_states)
+      whole = looped(name, round)
+      prove every input: Input { identical(whole.run(input), play(statement, input)) } by {
+        repeats(name, statement, round, whole, input)
+      }
+
+      whole
+    }
     :leave(name) => jump(:leave(name))
     :again(name) => jump(:again(name))
     :finish => jump(:finish)
@@ -60,12 +80,26 @@ fn flatten_all<Action: Owned + Copy>(
   max_states: Int,
 ) -> Fragment<Action> {
   require from <= to <= body.size
+  decreases (body.sum(statement => weight(statement)), to - from)
+
+  claim if succeeds { result.is_sound() }
+  claim if succeeds {
+    every input: Input {
+      identical(result.run(input), play_all(body, from, to, input))
+    }
+  }
 
   if from == to { return jump(:end) }
   if to - from == 1 { return flatten(body[from], max_states) }
   middle = from + (to - from) / 2
   fragment =
     chain(flatten_all(body, from, middle, max_states), flatten_all(body, middle, to, max_states))
+  prove every input: Input {
+    identical(fragment.run(input), play_all(body, from, to, input))
+  } by {
+    plays_by_halves(body, from, middle, to, input)
+  }
+
   check_size(fragment.nodes.size, max_states)
   fragment
 }
@@ -79,6 +113,11 @@ fn jump<Action: Owned + Copy>(take exit: Exit) -> Fragment<Action> {
 }
 
 fn single<Action: Owned + Copy>(take step: Step<Action>) -> Fragment<Action> {
+  claim result.is_sound()
+  claim every input: Input { identical(result.run(input), ask(old step, input)) } by {
+    asks_first(result.nodes, old step, input)
+  }
+
   Fragment { entry: :node(0), nodes: [new_node(step, :exit(:end), :exit(:end))] }
 }
 
@@ -100,12 +139,34 @@ fn chain<Action: Owned + Copy>(
   first: Fragment<Action>,
   second: Fragment<Action>,
 ) -> Fragment<Action> {
+  proved require first.is_sound() and second.is_sound()
+  claim result.is_sound()
+  claim every input: Input {
+    identical(result.run(input), run_chain(first, second, input))
+  }
+
   // Steps that can't be reached get no states.
-  if not first.exits().has(:end) { return first }
+  exits = first.exits()
+  if not exits.has(:end) {
+    prove every input: Input { first.run(input) is not :left(:end, _) } by {
+      leaves_by_a_listed_exit(first.nodes, first.entry, exits, input)
+    }
+
+    return first
+  }
 
   late = Placement { offset: first.nodes.size }
   early = Placement { offset: 0, routes: [Route { exit: :end, to: late.link(second.entry) }] }
-  Fragment { entry: early.link(first.entry), nodes: first.placed(early) + second.placed(late) }
+  whole = Fragment {
+    entry: early.link(first.entry),
+    nodes: first.placed(early) + second.placed(late),
+  }
+
+  prove every input: Input { identical(whole.run(input), run_chain(first, second, input)) } by {
+    chains(whole, first, second, early, late, input)
+  }
+
+  whole
 }
 
 fn fork<Action: Owned + Copy>(
@@ -113,6 +174,12 @@ fn fork<Action: Owned + Copy>(
   if_true: Fragment<Action>,
   if_false: Fragment<Action>,
 ) -> Fragment<Action> {
+  proved require if_true.is_sound() and if_false.is_sound()
+  claim result.is_sound()
+  claim every input: Input {
+    identical(result.run(input), run_fork(old test, if_true, if_false, input))
+  }
+
   early = Placement { offset: 1 }
   late = Placement { offset: 1 + if_true.nodes.size }
   var nodes: List<Node<Action>> = [
@@ -120,10 +187,25 @@ fn fork<Action: Owned + Copy>(
   ]
   nodes.append(if_true.placed(early))
   nodes.append(if_false.placed(late))
+  prove every input: Input {
+    identical(walk(nodes, :node(0), input), run_fork(old test, if_true, if_false, input))
+  } by {
+    forks(nodes, old test, if_true, if_false, early, late, input)
+  }
+
   Fragment { entry: :node(0), nodes }
 }
 
-fn looped<Action: Owned + Copy>(name: Str, body: Fragment<Action>) -> Fragment<Action> {
+fn looped<Action: Owned + Copy>(name: Text, body: Fragment<Action>) -> Fragment<Action> {
+  proved require body.is_sound()
+  claim fails == (body.entry == :exit(:end) or body.entry == :exit(:again(name)))
+  claim if succeeds { result.is_sound() }
+  claim if succeeds {
+    every input: Input {
+      identical(result.run(input), run_round(name, body, result, input))
+    }
+  }
+
   // The stepper would have nothing to ask for, and would never return to its caller.
   if body.entry == :exit(:end) or body.entry == :exit(:again(name)) {
     fail ScriptError.empty_loop(name)
@@ -136,7 +218,14 @@ fn looped<Action: Owned + Copy>(name: Str, body: Fragment<Action>) -> Fragment<A
   ]
 
   placement = Placement { offset: 0, routes }
-  Fragment { entry: placement.link(body.entry), nodes: body.placed(placement) }
+  whole = Fragment { entry: placement.link(body.entry), nodes: body.placed(placement) }
+  prove every input: Input {
+    identical(whole.run(input), run_round(name, body, whole, input))
+  } by {
+    runs_in_place(placement, body.nodes, body.entry, whole.nodes, whole.entry, input)
+  }
+
+  whole
 }
 
 // The cleanup is copied once for each way out of the body, so that a state's number alone says
@@ -146,6 +235,14 @@ fn protected<Action: Owned + Copy>(
   cleanup: Fragment<Action>,
   max_states: Int,
 ) -> Fragment<Action> {
+  proved require body.is_sound() and cleanup.is_sound()
+  claim if succeeds { result.is_sound() }
+  claim if succeeds {
+    every input: Input {
+      identical(result.run(input), run_protected(body, cleanup, input))
+    }
+  }
+
   // Such an exit would skip the rest of the cleanup, and could undo a cancel.
   if cleanup.exits().any(exit => exit != :end and exit != :cancel) {
     fail ScriptError.exit_from_cleanup
@@ -158,27 +255,49 @@ fn protected<Action: Owned + Copy>(
   canceled_copy = body.nodes.size + (exits.size - 1) * cleanup.nodes.size
   check_size(canceled_copy + cleanup.nodes.size, max_states)
 
-  var routes = List<Route>(), copies = List<Node<Action>>()
-  for exit in exits {
-    placement = Placement {
-      offset: body.nodes.size + copies.size,
-      routes: [Route { exit: :end, to: :exit(exit) }],
-      canceled_copy,
-    }
+  copies = List.filled_by(exits.size, index => Placement {
+    offset: body.nodes.size + index * cleanup.nodes.size,
+    routes: [Route { exit: :end, to: :exit(exits[index]) }],
+    canceled_copy,
+  })
 
-    routes.push(Route { exit, to: placement.link(cleanup.entry) })
-    copies.append(cleanup.placed(placement))
+  routes = List.filled_by(exits.size, index => Route {
+    exit: exits[index],
+    to: copies[index].link(cleanup.entry),
+  })
+
+  inner = Placement { offset: 0, routes }
+  spec size = canceled_copy + cleanup.nodes.size
+  prove every placement in copies { placement.offset + cleanup.nodes.size <= size }
+  prove every route in inner.routes { is_inside(route.to, size) }
+  var nodes = body.placed(inner)
+  for index, placement in copies {
+    invariant nodes.size == body.nodes.size + index * cleanup.nodes.size
+    invariant inner.puts(body.nodes, nodes) and links_are_inside(nodes, size)
+    invariant every done in 0..index { copies[done].puts(cleanup.nodes, nodes) }
+
+    nodes.append(cleanup.placed(placement))
   }
 
-  placement = Placement { offset: 0, routes }
-  Fragment { entry: placement.link(body.entry), nodes: body.placed(placement) + copies }
+  whole = Fragment { entry: inner.link(body.entry), nodes }
+  prove every input: Input {
+    identical(whole.run(input), run_protected(body, cleanup, input))
+  } by {
+    protects(whole, body, cleanup, exits, inner, copies, input)
+  }
+
+  whole
 }
 
 // Returns each way that the fragment can be left, once.
 pub fn Fragment.exits(self) -> List<Exit> {
+  claim is_listed(@entry, result) and lists_exits(@nodes, result)
+
   var exits = List<Exit>()
   note_exit(edit exits, @entry)
-  for node in @nodes {
+  for number, node in @nodes {
+    invariant is_listed(@entry, exits) and lists_exits(@nodes[..number], exits)
+
     note_exit(edit exits, node.next)
     note_exit(edit exits, node.if_false)
     note_exit(edit exits, node.on_cancel)
@@ -193,6 +312,9 @@ fn note_exit(edit exits: List<Exit>, link: Link) {
 }
 
 fn Fragment.placed(self, placement: Placement) -> List<Node<Action>> {
+  claim result.size == @nodes.size
+  claim every number, node in @nodes { placement.moves_node(node, number, result[number]) }
+
   List.filled_by(@nodes.size, number => placement.node(@nodes[number], number))
 }
 
@@ -212,6 +334,8 @@ fn Placement.node<Action: Owned + Copy>(self, node: Node<Action>, number: Size) 
 }
 
 fn Placement.link(self, link: Link) -> Link {
+  claim @moves(link, result)
+
   match link {
     :node(number) => :node(@offset + number)
     :exit(exit) => @routes.first_where(route => route.exit == exit)?.to else link

@@ -1,0 +1,125 @@
+// What a script means, for the claims to refer to. None of this is compiled.
+//
+// A script is played against a list of the caller's replies, and the outcome is the step that it's
+// waiting at when those run out, or the way that it was left. Two things that have the same outcome
+// for every list of replies ask for the same steps in the same order.
+
+import ./fragments { Exit }
+import ./pausable { Statement, Step }
+
+// `yes` and `no` answer a test. For an action or a pause, both mean that it's done.
+pub type Reply = yes | no | cancel | give_up
+
+// What a statement is played with. The replies before `at` have been used.
+pub spec data Input { replies: List<Reply>, at: Int, in_cleanup: Bool }
+  where 0 <= at <= replies.size
+
+pub spec fn Input.remaining(self) -> Int { @replies.size - @at }
+
+pub spec fn Input.from(self, at: Int) -> Input {
+  require 0 <= at <= @replies.size
+
+  Input { ..self, at }
+}
+
+pub spec fn Input.for_cleanup(self, at: Int) -> Input {
+  require 0 <= at <= @replies.size
+
+  Input { ..self, at, in_cleanup: true }
+}
+
+// `next` is the position of the first reply that wasn't used.
+pub spec type Outcome<Action: Owned + Copy> =
+  | waiting(Step<Action>)
+  | left(exit: Exit, next: Int)
+  | stuck
+
+pub spec fn play<Action: Owned + Copy>(
+  statement: Statement<Action>,
+  input: Input,
+) -> Outcome<Action> {
+  decreases (input.remaining(), weight(statement), 0)
+
+  claim if result is :left(_, next) { input.at <= next <= input.replies.size }
+
+  match statement {
+    :act(action, reads, writes) => ask(Step { kind: :act, action, reads, writes }, input)
+    :pause(action, writes) => ask(Step { kind: :pause, action, reads: [], writes }, input)
+    :branch(action, reads, if_true, if_false) => {
+      outcome = ask(Step { kind: :test, action, reads, writes: [] }, input)
+      :left(:end, next) = outcome else return outcome
+      play(if input.replies[next - 1] is :yes { if_true } else { if_false }, input.from(next))
+    }
+    :sequence(body) => play_all(body, 0, body.size, input)
+    :repeat(name, body) => {
+      outcome = play(body, input)
+      :left(exit, next) = outcome else return outcome
+      if exit == :leave(name) { return :left(:end, next) }
+      if exit != :end and exit != :again(name) { return outcome }
+      if next == input.at { :stuck } else { play(statement, input.from(next)) }
+    }
+    :leave(name) => :left(:leave(name), input.at)
+    :again(name) => :left(:again(name), input.at)
+    :finish => :left(:finish, input.at)
+    :protect(body, cleanup) => {
+      outcome = play(body, input)
+      :left(exit, next) = outcome else return outcome
+      after_cleanup(exit, play(cleanup, input.for_cleanup(next)), input.from(next))
+    }
+  }
+}
+
+pub spec fn play_all<Action: Owned + Copy>(
+  body: [Statement<Action>],
+  from: Int,
+  to: Int,
+  input: Input,
+) -> Outcome<Action> {
+  require 0 <= from <= to <= body.size
+  decreases (input.remaining(), body.sum(statement => weight(statement)), 1 + to - from)
+
+  claim if result is :left(_, next) { input.at <= next <= input.replies.size }
+
+  if from == to { return :left(:end, input.at) }
+  outcome = play(body[from], input)
+  :left(:end, next) = outcome else return outcome
+  play_all(body, from + 1, to, input.from(next))
+}
+
+// In a cleanup, a step is still waiting after a cancel.
+pub spec fn ask<Action: Owned + Copy>(step: Step<Action>, input: Input) -> Outcome<Action> {
+  decreases input.remaining()
+
+  claim if result is :left(_, next) { input.at < next <= input.replies.size }
+
+  if input.remaining() == 0 { return :waiting(step) }
+  match input.replies[input.at] {
+    :yes | :no => :left(:end, input.at + 1)
+    :cancel if input.in_cleanup => ask(step, input.from(input.at + 1))
+    :cancel | :give_up => :left(:cancel, input.at + 1)
+  }
+}
+
+// When a cleanup that began at `input` reaches its end, its block's exit goes ahead. But if a
+// cancel arrived meanwhile, and this is the outermost cleanup, that takes the exit's place.
+pub spec fn after_cleanup<Action: Owned + Copy>(
+  exit: Exit,
+  cleanup: Outcome<Action>,
+  input: Input,
+) -> Outcome<Action> {
+  :left(:end, next) = cleanup else return cleanup
+  was_canceled = any at, reply in input.replies { input.at <= at < next and reply is :cancel }
+  :left(if was_canceled and not input.in_cleanup { :cancel } else { exit }, next)
+}
+
+// Counts a tree's statements, to show that a recursion over it ends.
+pub spec fn weight<Action: Owned + Copy>(statement: Statement<Action>) -> Int {
+  claim result >= 1
+
+  match statement {
+    :act(_, _, _) | :pause(_, _) | :leave(_) | :again(_) | :finish => 1
+    :sequence(body) => 1 + body.sum(inner => weight(inner))
+    :repeat(_, body) => 1 + weight(body)
+    :branch(_, _, first, second) | :protect(first, second) => 1 + weight(first) + weight(second)
+  }
+}
