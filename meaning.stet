@@ -5,7 +5,7 @@
 // for every list of replies ask for the same steps in the same order.
 
 import ./fragments { Exit }
-import ./pausable { Statement, Step }
+import ./pausable { State, Statement, Step, Target }
 
 // `yes` and `no` answer a test. For an action or a pause, both mean that it's done.
 pub type Reply = yes | no | cancel | give_up
@@ -121,5 +121,69 @@ pub spec fn weight<Action: Owned + Copy>(statement: Statement<Action>) -> Int {
     :sequence(body) => 1 + body.sum(inner => weight(inner))
     :repeat(_, body) => 1 + weight(body)
     :branch(_, _, first, second) | :protect(first, second) => 1 + weight(first) + weight(second)
+  }
+}
+
+// What a list of states means.
+
+pub spec fn after<Action: Owned + Copy>(state: State<Action>, reply: Reply) -> Target {
+  match reply {
+    :yes => state.next
+    :no => state.if_false
+    :cancel => state.on_cancel
+    :give_up => state.on_give_up
+  }
+}
+
+// Where some replies lead. Those that come after the end change nothing.
+pub spec fn reached<Action: Owned + Copy>(
+  states: [State<Action>],
+  from: Target,
+  replies: [Reply],
+) -> Target {
+  decreases replies.size
+
+  :state(number) = from else return from
+  if number >= states.size or replies.size == 0 { return from }
+  reached(states, after(states[number], replies[0]), replies[1..])
+}
+
+// Whether a target is where the script is after these replies: at the same step, or at the same
+// end.
+pub spec fn agrees<Action: Owned + Copy>(
+  states: [State<Action>],
+  target: Target,
+  script: Statement<Action>,
+  replies: [Reply],
+) -> Bool {
+  shows(states, target, play(script, Input { replies, at: 0, in_cleanup: false }))
+}
+
+pub spec fn shows<Action: Owned + Copy>(
+  states: [State<Action>],
+  target: Target,
+  outcome: Outcome<Action>,
+) -> Bool {
+  match outcome {
+    :waiting(step) => target is :state(number)
+      and number < states.size
+      and identical(states[number].step.value, step)
+    :left(:end, _) | :left(:finish, _) => target is :finished
+    :left(:cancel, _) => target is :canceled
+    :left(:leave(_), _) | :left(:again(_), _) | :stuck => false
+  }
+}
+
+pub spec fn is_target<Action: Owned + Copy>(states: [State<Action>], target: Target) -> Bool {
+  if target is :state(number) { number < states.size } else { true }
+}
+
+// No state leads to a number that isn't a state's.
+pub spec fn is_closed<Action: Owned + Copy>(states: [State<Action>]) -> Bool {
+  every state in states {
+    is_target(states, state.next)
+      and is_target(states, state.if_false)
+      and is_target(states, state.on_cancel)
+      and is_target(states, state.on_give_up)
   }
 }

@@ -2,10 +2,11 @@
 
 pub module
 
-part script, stepper, saving
+part script, stepper, saving, proofs/states
 
-import ./fragments { Link }
+import ./fragments { Link, Node }
 import ./liveness
+import ./meaning { Input, Reply, after, agrees, is_closed, is_target, reached, shows }
 
 // Where a script goes from a state.
 pub type Target = state(Size) | finished | canceled
@@ -31,6 +32,7 @@ pub type Machine<Action: Owned + Copy> {
   // A hash of the states, apart from their actions. A save only fits a machine of the same shape.
   pub readonly shape: Text,
 }
+  claim is_closed(@states) and is_target(@states, @entry)
 
 // Why a script can't be compiled.
 pub type ScriptError =
@@ -59,23 +61,51 @@ pub fn compile<Action: Owned + Copy>(
   take inputs: List<Text> = [],
   max_states: Int = Int.max_value(),
 ) -> Machine<Action> fails ScriptError {
+  // Whatever the caller replies, the states are at the same step as the script, or the same end.
+  claim if succeeds {
+    every replies: List<Reply> {
+      agrees(result.states, reached(result.states, result.entry, replies), script, replies)
+    }
+  }
+
   whole = fragments.flatten(script, max_states)
   entry = target_of(whole.entry)
-  var states = whole.nodes.map(node => State {
-    step: node.step,
-    next: target_of(node.next),
-    if_false: target_of(node.if_false),
-    on_cancel: target_of(node.on_cancel),
-    on_give_up: target_of(node.on_give_up),
-  })
-
+  var states = whole.nodes.map(node => state_of(node))
+  prove are_states_of(states, whole.nodes)
   needs = liveness.find_needs(states, entry)
   for name in needs.at_entry {
     if not inputs.has(name) { fail :unset_variable(name) }
   }
 
-  for number, edit state in states { state.saves = needs.at_pauses[number] }
+  for number in 0..states.size {
+    invariant are_states_of(states, whole.nodes)
+
+    states[number].saves = needs.at_pauses[number]
+  }
+
+  prove every replies: List<Reply> {
+    agrees(states, reached(states, entry, replies), script, replies)
+  } by {
+    states_follow_nodes(states, entry, whole.nodes, whole.entry, Input {
+      replies,
+      at: 0,
+      in_cleanup: false,
+    })
+  }
+
   Machine { inputs, entry, shape: shape_of(states), states: Frozen.of(states) }
+}
+
+fn state_of<Action: Owned + Copy>(node: Node<Action>) -> State<Action> {
+  claim if succeeds { is_state_of(result, node) }
+
+  State {
+    step: node.step,
+    next: target_of(node.next),
+    if_false: target_of(node.if_false),
+    on_cancel: target_of(node.on_cancel),
+    on_give_up: target_of(node.on_give_up),
+  }
 }
 
 fn target_of(link: Link) -> Target {

@@ -1,0 +1,56 @@
+// Carries what's proved of a script's fragment over to its states.
+
+part of pausable
+
+spec fn stands_for(target: Target, link: Link) -> Bool {
+  match link {
+    :node(number) => target == :state(number)
+    :exit(:end) | :exit(:finish) => target is :finished
+    :exit(:cancel) => target is :canceled
+    :exit(:leave(_)) | :exit(:again(_)) => false
+  }
+}
+
+spec fn is_state_of<Action: Owned + Copy>(state: State<Action>, node: Node<Action>) -> Bool {
+  identical(state.step, node.step)
+    and stands_for(state.next, node.next)
+    and stands_for(state.if_false, node.if_false)
+    and stands_for(state.on_cancel, node.on_cancel)
+    and stands_for(state.on_give_up, node.on_give_up)
+}
+
+spec fn are_states_of<Action: Owned + Copy>(
+  states: [State<Action>],
+  nodes: [Node<Action>],
+) -> Bool {
+  states.size == nodes.size and every number, node in nodes { is_state_of(states[number], node) }
+}
+
+proof fn states_follow_nodes<Action: Owned + Copy>(
+  states: [State<Action>],
+  target: Target,
+  nodes: [Node<Action>],
+  link: Link,
+  input: Input,
+) {
+  require are_states_of(states, nodes), stands_for(target, link), not input.in_cleanup
+  require fragments.links_are_inside(nodes, nodes.size), fragments.is_inside(link, nodes.size)
+  decreases input.remaining()
+
+  claim shows(
+    states,
+    reached(states, target, input.replies[input.at..]),
+    fragments.walk(nodes, link, input),
+  )
+
+  if link is :node(number) and input.remaining() > 0 {
+    next = after(states[number], input.replies[input.at])
+    states_follow_nodes(
+      states,
+      next,
+      nodes,
+      fragments.follow(nodes[number], link, input),
+      input.from(input.at + 1),
+    )
+  }
+}
