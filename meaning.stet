@@ -187,3 +187,50 @@ pub spec fn is_closed<Action: Owned + Copy>(states: [State<Action>]) -> Bool {
       and is_target(states, state.on_give_up)
   }
 }
+
+pub spec data Future { replies: List<Reply> }
+
+// Whether some replies lead from here to a step that reads the variable, before it's written.
+pub spec fn may_read<Action: Owned + Copy>(
+  states: [State<Action>],
+  from: Target,
+  name: Text,
+) -> Bool {
+  opaque
+
+  any future: Future { leads_to_read(states, from, name, future.replies) }
+}
+
+pub spec fn leads_to_read<Action: Owned + Copy>(
+  states: [State<Action>],
+  from: Target,
+  name: Text,
+  replies: [Reply],
+) -> Bool {
+  decreases replies.size
+
+  :state(number) = from else return false
+  state = states.get(number) else return false
+  if state.step.reads.has(name) { return true }
+  if replies.size == 0 or overwrites(state, replies[0], name) { return false }
+  leads_to_read(states, after(state, replies[0]), name, replies[1..])
+}
+
+// A step that's canceled or given up writes nothing.
+pub spec fn overwrites<Action: Owned + Copy>(
+  state: State<Action>,
+  reply: Reply,
+  name: Text,
+) -> Bool {
+  reply is :yes | :no and state.step.writes.has(name)
+}
+
+// Each pause saves the variables that a later step may read, and no others.
+pub spec fn saves_are_exact<Action: Owned + Copy>(states: [State<Action>]) -> Bool {
+  every number, state in states {
+    every name: Text {
+      state.saves.has(name)
+        == (state.step.kind is :pause and may_read(states, :state(number), name))
+    }
+  }
+}

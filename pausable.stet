@@ -6,7 +6,8 @@ part script, stepper, saving, proofs/states
 
 import ./fragments { Link, Node }
 import ./liveness
-import ./meaning { Input, Reply, after, agrees, is_closed, is_target, reached, shows }
+import ./meaning { Future, Input, Reply, after, agrees, is_closed, is_target, leads_to_read }
+import ./meaning { may_read, reached, saves_are_exact, shows }
 
 // Where a script goes from a state.
 pub type Target = state(Size) | finished | canceled
@@ -33,6 +34,10 @@ pub type Machine<Action: Owned + Copy> {
   pub readonly shape: Text,
 }
   claim is_closed(@states) and is_target(@states, @entry)
+  claim saves_are_exact(@states)
+  claim every name: Text {
+    if may_read(@states, @entry, name) { @inputs.has(name) }
+  }
 
 // Why a script can't be compiled.
 pub type ScriptError =
@@ -77,10 +82,18 @@ pub fn compile<Action: Owned + Copy>(
     if not inputs.has(name) { fail :unset_variable(name) }
   }
 
+  spec bare = states
   for number in 0..states.size {
     invariant are_states_of(states, whole.nodes)
+    invariant every done in 0..number { states[done].saves == needs.at_pauses[done] }
 
     states[number].saves = needs.at_pauses[number]
+  }
+
+  prove every from: Target {
+    every name: Text { may_read(states, from, name) == may_read(bare, from, name) }
+  } by {
+    reads_alike(states, bare, whole.nodes, from, name)
   }
 
   prove every replies: List<Reply> {

@@ -54,3 +54,43 @@ proof fn states_follow_nodes<Action: Owned + Copy>(
     )
   }
 }
+
+// Filling in `saves` doesn't change what may be read.
+proof fn reads_alike<Action: Owned + Copy>(
+  first: [State<Action>],
+  second: [State<Action>],
+  nodes: [Node<Action>],
+  from: Target,
+  name: Text,
+) {
+  require are_states_of(first, nodes), are_states_of(second, nodes)
+
+  claim may_read(first, from, name) == may_read(second, from, name)
+
+  unfold may_read(first, from, name)
+  unfold may_read(second, from, name)
+  prove every future: Future {
+    leads_to_read(first, from, name, future.replies)
+      == leads_to_read(second, from, name, future.replies)
+  } by {
+    leads_alike(first, second, nodes, from, name, future.replies)
+  }
+}
+
+proof fn leads_alike<Action: Owned + Copy>(
+  first: [State<Action>],
+  second: [State<Action>],
+  nodes: [Node<Action>],
+  from: Target,
+  name: Text,
+  replies: [Reply],
+) {
+  require are_states_of(first, nodes), are_states_of(second, nodes)
+  decreases replies.size
+
+  claim leads_to_read(first, from, name, replies) == leads_to_read(second, from, name, replies)
+
+  if from is :state(number) and number < nodes.size and replies.size > 0 {
+    leads_alike(first, second, nodes, after(first[number], replies[0]), name, replies[1..])
+  }
+}
