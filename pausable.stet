@@ -7,7 +7,7 @@ part script, stepper, saving, proofs/states
 import ./fragments { Link, Node }
 import ./liveness
 import ./meaning { Future, Input, Reply, after, agrees, is_closed, is_target, leads_to_read }
-import ./meaning { may_read, reached, saves_are_exact, shows }
+import ./meaning { may_read, overwrites, reached, saves_are_exact, shows }
 
 // Where a script goes from a state.
 pub type Target = state(Size) | finished | canceled

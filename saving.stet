@@ -27,6 +27,18 @@ RestoreError is Shown {
 
 // Returns all that's needed to carry on later. The run has to be at a pause.
 pub fn Stepper.save(self) -> Saved<Value> fails StepError {
+  claim succeeds == (@step() is some(step) and step.kind is :pause)
+  claim if succeeds { result.shape == @shape and @at == :state(result.state) }
+  claim if succeeds { result.variables.size <= @states[result.state].saves.size }
+  claim if succeeds {
+    every name: Text {
+      identical(
+        result.variables.get(name),
+        if may_read(@states, @at, name) { @value(name) } else { none },
+      )
+    }
+  }
+
   :state(number) = @at else fail :has_ended
   state = @states[number]
   if state.step.kind is not :pause { fail :not_paused }
@@ -41,15 +53,37 @@ pub fn Machine.restore<Action: Owned + Copy, Value: Owned + Copy>(
   self,
   take saved: Saved<Value>,
 ) -> Stepper<Action, Value> fails RestoreError {
+  claim succeeds == @fits(old saved)
+  claim if succeeds {
+    result.is_run_of(self) and result.at == :state((old saved).state)
+  }
+
+  claim if succeeds {
+    every name: Text {
+      identical(result.value(name), (old saved).variables.get(name))
+    }
+  }
+
   if saved.shape != @shape { fail :different_script }
   state = @states.get(saved.state) else fail :not_a_pause(saved.state)
   if state.step.kind is not :pause { fail :not_a_pause(saved.state) }
-  if saved.variables.size != state.saves.size
+  if saved.variables.size > state.saves.size
       or not state.saves.all(name => saved.variables.has(name)) {
     fail :wrong_variables
   }
 
   Stepper { states: @states, shape: @shape, at: :state(saved.state), variables: saved.variables }
+}
+
+pub spec fn Machine.fits<Action: Owned + Copy, Value: Owned + Copy>(
+  self,
+  saved: Saved<Value>,
+) -> Bool {
+  state = @states.get(saved.state) else return false
+  saved.shape == @shape
+    and state.step.kind is :pause
+    and saved.variables.size <= state.saves.size
+    and every name in state.saves { saved.variables.has(name) }
 }
 
 // Hashes all but the actions, so that a script's wording can change without spoiling its saves.

@@ -21,7 +21,7 @@ pub data Step<Action: Owned + Copy> {
   action: Action,
   reads: List<Text>,
   writes: List<Text>,
-}
+} where (kind is not :test or writes.is_empty()) and (kind is not :pause or reads.is_empty())
 
 // Has the caller perform an action, which is given the values of `reads` and returns those of
 // `writes`.

@@ -94,3 +94,16 @@ proof fn leads_alike<Action: Owned + Copy>(
     leads_alike(first, second, nodes, after(first[number], replies[0]), name, replies[1..])
   }
 }
+
+// What may be read after a reply could be read before it, unless the reply wrote it.
+proof fn needs_no_more<Action: Owned + Copy>(states: [State<Action>], number: Size, reply: Reply) {
+  require number < states.size
+
+  claim every name: Text {
+    if may_read(states, after(states[number], reply), name) {
+      may_read(states, :state(number), name) or overwrites(states[number], reply, name)
+    }
+  } by {
+    liveness.may_read_later(states, number, reply, name)
+  }
+}
