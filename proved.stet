@@ -1,0 +1,150 @@
+// Laws about whole runs, stated on functions that make the real calls. This file is only here for
+// its proofs, and the package's users can't import it.
+
+import ./meaning { Reply, agrees, may_read, reached }
+import ./liveness
+import ./pausable { Machine, Statement, Stepper, assigned }
+
+pub type Call = advance(List<Int>) | decide(Bool) | cancel | give_up
+
+type Run = Stepper<Int, Int>
+
+spec fn reply_of(call: Call) -> Reply {
+  match call {
+    :advance(_) | :decide(true) => :yes
+    :decide(false) => :no
+    :cancel => :cancel
+    :give_up => :give_up
+  }
+}
+
+spec fn values_of(call: Call) -> [Int] {
+  if call is :advance(values) { values } else { [] }
+}
+
+spec fn accepts(run: Run, call: Call) -> Bool {
+  match call {
+    :advance(values) =>
+      run.step() is some(step) and step.kind is not :test and step.writes.size == values.size
+    :decide(_) => run.step() is some(step) and step.kind is :test
+    :cancel | :give_up => true
+  }
+}
+
+fn make(edit run: Run, call: Call) {
+  claim succeeds == accepts(old run, call)
+  claim if succeeds {
+    run.follows(old run, reply_of(call), values_of(call))
+  } else {
+    identical(run, old run)
+  }
+
+  match call {
+    :advance(values) => run.advance(values)
+    :decide(is_true) => run.decide(is_true)
+    :cancel => run.cancel()
+    :give_up => run.give_up()
+  }
+}
+
+// After any calls that it accepts, a stepper is at the step or the end that the script would be.
+pub fn step_through(
+  script: Statement<Int>,
+  names: List<Text>,
+  inputs: [Int],
+  calls: [Call],
+) -> Stepper<Int, Int> {
+  spec replies = calls.map(call => reply_of(call))
+  claim if succeeds { agrees(result.states, result.at, script, replies) }
+
+  machine = pausable.compile(script, names)
+  var run: Run = machine.start(inputs)
+  for index, call in calls {
+    invariant run.is_run_of(machine)
+    invariant reached(machine.states, run.at, replies[index..])
+      == reached(machine.states, machine.entry, replies)
+
+    make(edit run, call)
+  }
+
+  run
+}
+
+// Two runs at the same state, which may differ only in variables that can't be read again.
+spec fn are_alike(machine: Machine<Int>, first: Run, second: Run) -> Bool {
+  first.is_run_of(machine)
+    and second.is_run_of(machine)
+    and first.at == second.at
+    and every name: Text {
+      if may_read(machine.states, first.at, name) { first.value(name) == second.value(name) }
+    }
+}
+
+proof fn stay_alike(
+  machine: Machine<Int>,
+  first: Run,
+  second: Run,
+  new_first: Run,
+  new_second: Run,
+  call: Call,
+) {
+  require are_alike(machine, first, second)
+  require new_first.follows(first, reply_of(call), values_of(call))
+  require new_second.follows(second, reply_of(call), values_of(call))
+  require accepts(first, call)
+
+  claim are_alike(machine, new_first, new_second)
+
+  if first.at is :state(number) {
+    writes = machine.states[number].step.writes
+    prove every name: Text {
+      if may_read(machine.states, new_first.at, name) {
+        new_first.value(name) == new_second.value(name)
+      }
+    } by {
+      liveness.may_read_later(machine.states, number, reply_of(call), name)
+      forgets_the_old_value(name, writes, values_of(call), first.value(name), second.value(name))
+    }
+  }
+}
+
+proof fn forgets_the_old_value(
+  name: Text,
+  names: [Text],
+  values: [Int],
+  first: Int?,
+  second: Int?,
+) {
+  claim if values.size >= names.size and names.has(name) {
+    assigned(name, names, values, first) == assigned(name, names, values, second)
+  }
+}
+
+// A run that's saved and restored at each pause makes the same requests, with the same values, as
+// one that never is. No save or restore is refused.
+pub fn saving_changes_nothing(machine: Machine<Int>, inputs: [Int], calls: [Call]) -> Bool {
+  claim succeeds and result
+
+  var kept: Run = machine.start(inputs) catch _ { return true }
+  var restored = copy kept
+  for call in calls {
+    invariant are_alike(machine, kept, restored)
+
+    if restored.request() is :pause(_) { restored = machine.restore(restored.save()) }
+    spec kept_before = kept
+    spec restored_before = restored
+    make(edit kept, call) catch _ { continue }
+    make(edit restored, call)
+    proof stay_alike(machine, kept_before, restored_before, kept, restored, call)
+  }
+
+  if kept.at is :state(number) {
+    prove every name in machine.states[number].step.reads {
+      may_read(machine.states, kept.at, name)
+    } by {
+      liveness.may_read_now(machine.states, number, name)
+    }
+  }
+
+  kept.request() == restored.request()
+}
