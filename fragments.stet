@@ -295,9 +295,7 @@ pub fn Fragment.exits(self) -> List<Exit> {
 
   var exits = List<Exit>()
   note_exit(edit exits, @entry)
-  for number, node in @nodes {
-    invariant is_listed(@entry, exits) and lists_exits(@nodes[..number], exits)
-
+  for node in @nodes {
     note_exit(edit exits, node.next)
     note_exit(edit exits, node.if_false)
     note_exit(edit exits, node.on_cancel)

@@ -29,7 +29,6 @@ pub fn find_needs<Action: Owned + Copy>(states: [State<Action>], entry: Target) 
   var at_entry = List<Text>(), at_pauses = List.filled(states.size, List<Text>())
   by_name = readers_by_name(states)
   for name, readers in by_name {
-    invariant at_pauses.size == states.size
     invariant every other: Text {
       at_entry.has(other)
         == (by_name.has(other) and not _rest.has(other) and may_read(states, entry, other))
@@ -46,7 +45,6 @@ pub fn find_needs<Action: Owned + Copy>(states: [State<Action>], entry: Target) 
     }
 
     needing = states_needing(states, edges, name, readers)
-    proof needs_a_reader(states, entry, name)
     if entry is :state(first) and needing.has(first) { at_entry.push(name) }
     save_at_pauses(edit at_pauses, states, needing, name)
   }
@@ -83,7 +81,6 @@ fn save_at_pauses<Action: Owned + Copy>(
   }
 
   for number in needing {
-    invariant at_pauses.size == states.size
     invariant every other, state in states {
       at_pauses[other]
         == (old at_pauses)[other]

@@ -76,19 +76,13 @@ pub fn compile<Action: Owned + Copy>(
   whole = fragments.flatten(script, max_states)
   entry = target_of(whole.entry)
   var states = whole.nodes.map(node => state_of(node))
-  prove are_states_of(states, whole.nodes)
   needs = liveness.find_needs(states, entry)
   for name in needs.at_entry {
     if not inputs.has(name) { fail :unset_variable(name) }
   }
 
   spec bare = states
-  for number in 0..states.size {
-    invariant are_states_of(states, whole.nodes)
-    invariant every done in 0..number { states[done].saves == needs.at_pauses[done] }
-
-    states[number].saves = needs.at_pauses[number]
-  }
+  for number in 0..states.size { states[number].saves = needs.at_pauses[number] }
 
   prove every from: Target {
     every name: Text { may_read(states, from, name) == may_read(bare, from, name) }

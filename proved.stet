@@ -60,7 +60,6 @@ pub fn step_through(
   machine = pausable.compile(script, names)
   var run: Run = machine.start(inputs)
   for index, call in calls {
-    invariant run.is_run_of(machine)
     invariant reached(machine.states, run.at, replies[index..])
       == reached(machine.states, machine.entry, replies)
 
@@ -141,8 +140,6 @@ pub fn saving_changes_nothing(machine: Machine<Int>, inputs: [Int], calls: [Call
   if kept.at is :state(number) {
     prove every name in machine.states[number].step.reads {
       may_read(machine.states, kept.at, name)
-    } by {
-      liveness.may_read_now(machine.states, number, name)
     }
   }
 

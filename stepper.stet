@@ -77,9 +77,6 @@ pub fn Stepper.request(self) -> Request<Action, Value> {
     :canceled => :canceled
     :state(number) => {
       step = @states[number].step
-      prove every name in step.reads { may_read(@states, @at, name) } by {
-        liveness.may_read_now(@states, number, name)
-      }
 
       values = step.reads.map(name => @value_of(name))
       match step.kind {
@@ -160,16 +157,7 @@ fn assign<Value: Owned + Copy>(edit variables: Map<Text, Value>, names: [Text], 
   }
 
   if values.size != names.size { fail StepError.wrong_value_count(names.size, values.size) }
-  for index, name in names {
-    invariant every other: Text {
-      identical(
-        variables.get(other),
-        assigned(other, names[..index], values, (old variables).get(other)),
-      )
-    }
-
-    variables[name] = values[index]
-  }
+  for index, name in names { variables[name] = values[index] }
 }
 
 // The claims above are written in terms of these definitions, which are never compiled.

@@ -289,6 +289,7 @@ proof fn forks<Action: Owned + Copy>(
 
   claim identical(walk(nodes, :node(0), input), run_fork(test, if_true, if_false, input))
 
+  // The first node asks the test, and then the side that's chosen runs in its place.
   asks_first(nodes, test, input)
   if ask(test, input) is :left(:end, next) {
     runs_in_place(early, if_true.nodes, if_true.entry, nodes, nodes[0].next, input.from(next))
@@ -330,8 +331,6 @@ proof fn repeats<Action: Owned + Copy>(
   decreases input.remaining()
 
   claim identical(whole.run(input), play(statement, input))
-
-  prove identical(whole.run(input), run_round(name, body, whole, input))
 
   if body.run(input) is :left(_, next) and next > input.at {
     repeats(name, statement, body, whole, input.from(next))
@@ -421,7 +420,6 @@ proof fn protects<Action: Owned + Copy>(
   runs_in_place(inner, body.nodes, body.entry, whole.nodes, whole.entry, input)
   leaves_by_a_listed_exit(body.nodes, body.entry, exits, input)
   if body.run(input) is :left(exit, next) {
-    prove any route in inner.routes { route.exit == exit }
     if inner.routes.find_where(route => route.exit == exit) is some(index) {
       cleans_up(
         copies[index],

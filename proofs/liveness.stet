@@ -84,16 +84,12 @@ proof fn is_a_future<Action: Owned + Copy>(
   require leads_to_read(states, from, name, future.replies)
 
   claim may_read(states, from, name)
-
-  unfold may_read(states, from, name)
 }
 
 pub proof fn may_read_now<Action: Owned + Copy>(states: [State<Action>], number: Size, name: Text) {
   require number < states.size, states[number].step.reads.has(name)
 
   claim may_read(states, :state(number), name)
-
-  is_a_future(states, :state(number), name, Future { replies: [] })
 }
 
 pub proof fn may_read_later<Action: Owned + Copy>(
@@ -166,7 +162,6 @@ proof fn misses_no_read<Action: Owned + Copy>(
       and replies.size > 0
       and after(states[number], replies[0]) is :state(next) {
     misses_no_read(states, edges, found, next, name, replies[1..])
-    prove edges[next].has(Edge { from: number, was_done: replies[0] is :yes | :no })
   }
 }
 
@@ -190,7 +185,6 @@ proof fn misses_nothing<Action: Owned + Copy>(
 
   claim if may_read(states, :state(number), name) { found.has(number) }
 
-  unfold may_read(states, :state(number), name)
   prove every future: Future {
     if leads_to_read(states, :state(number), name, future.replies) { found.has(number) }
   } by {
@@ -203,7 +197,6 @@ proof fn needs_a_reader<Action: Owned + Copy>(states: [State<Action>], from: Tar
     from is :state(_) and any state in states { state.step.reads.has(name) }
   }
 
-  unfold may_read(states, from, name)
   prove every future: Future {
     if leads_to_read(states, from, name, future.replies) {
       from is :state(_) and any state in states { state.step.reads.has(name) }

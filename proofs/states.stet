@@ -67,8 +67,6 @@ proof fn reads_alike<Action: Owned + Copy>(
 
   claim may_read(first, from, name) == may_read(second, from, name)
 
-  unfold may_read(first, from, name)
-  unfold may_read(second, from, name)
   prove every future: Future {
     leads_to_read(first, from, name, future.replies)
       == leads_to_read(second, from, name, future.replies)
