@@ -18,3 +18,17 @@ SPEC.md leaves these open. Each has the answer that the package gives today.
 4. Saving and restoring changes nothing: each later step reads the values that it would have read.
 5. A step never finds that one of its variables has no value.
 6. A wrong call or a save that doesn't fit is refused, and leaves the run as it was.
+
+## Other rules
+- An exit goes to the nearest loop of its name, so an inner loop may reuse an outer one's.
+- A block is entered as soon as its first step is requested. So acquire a thing before its `protect`,
+  or `compile` says that the cleanup may read it before it's written.
+- A step that's canceled or given up writes nothing.
+- If `writes` or `inputs` has a name twice, the later value is kept.
+- A script that's canceled during its last cleanup ends as `:canceled`, and so does one that gives up
+  a step. Canceling or giving up a script that has ended does nothing.
+- Steps that can't be reached get no states, and their variables and loop names aren't checked. An
+  empty loop, an exit from a cleanup or too many states is refused even there.
+- A save can be restored any number of times, and each is a run of its own, with its own cleanups.
+- A save is refused if its state isn't a pause, or if it has more or fewer variables than that pause
+  keeps. It isn't signed, so someone who can edit it can choose another pause or other values.

@@ -150,3 +150,10 @@ test "a script may have exactly max_states" {
   expect compile(script, max_states: 3).states.size == 3
   expect compile(script, max_states: 2) fails :too_many_states(2)
 }
+
+test "an error says what's wrong" {
+  expect "{ScriptError.unset_variable("name")}"
+    == `the variable "name" may be read before it's written`
+  expect "{StepError.wrong_value_count(1, 2)}" == "the script needs 1 value here, but was given 2"
+  expect "{RestoreError.not_a_pause(3)}" == "the save is at state 3, which isn't a pause"
+}
