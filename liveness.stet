@@ -154,6 +154,7 @@ fn states_needing<Action: Owned + Copy>(
   readers: [Size],
 ) -> Set<Size> {
   proved require are_edges(edges, states, states.size) and are_readers(readers, states, name)
+  claim terminates
   claim every number in result { number < states.size }
   claim every number in 0..states.size {
     result.has(number) == may_read(states, :state(number), name)
@@ -165,6 +166,7 @@ fn states_needing<Action: Owned + Copy>(
 
   var found = Set.of(readers), pending = copy readers
   while pending.pop() is some(number) {
+    decreases states.size - found.size + pending.size
     invariant every reader in readers { found.has(reader) }
     invariant every each in pending { found.has(each) }
     invariant every each in found { each < states.size and may_read(states, :state(each), name) }
@@ -174,7 +176,10 @@ fn states_needing<Action: Owned + Copy>(
       }
     }
 
+    proof pigeonhole_in_range(found.keys(), each => each, 0, states.size)
+    spec work = pending.size - found.size
     for index, edge in edges[number] {
+      invariant pending.size - found.size == work
       invariant found.has(number) and every reader in readers { found.has(reader) }
       invariant every each in pending { found.has(each) }
       invariant every each in found { each < states.size and may_read(states, :state(each), name) }
