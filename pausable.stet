@@ -4,10 +4,12 @@ pub module
 
 part script, stepper, saving, proofs/states
 
+import ./constructs { after_round, play_block, play_finally, play_if, play_while }
+import ./constructs { plays_as_exit, plays_as_step }
 import ./fragments { Link, Node }
 import ./liveness
 import ./meaning { Future, Input, Reply, after, agrees, is_closed, is_target, leads_to_read }
-import ./meaning { may_read, overwrites, reached, saves_are_exact, shows }
+import ./meaning { may_read, overwrites, play, reached, saves_are_exact, shows }
 
 // Where a script goes from a state.
 pub type Target = state(Size) | finished | canceled

@@ -30,6 +30,13 @@ pub fn act<Action: Owned + Copy>(
   take reads: List<Text> = [],
   take writes: List<Text> = [],
 ) -> Statement<Action> {
+  claim plays_as_step(result, Step {
+    kind: :act,
+    action: old action,
+    reads: old reads,
+    writes: old writes,
+  })
+
   :act(action, reads, writes)
 }
 
@@ -38,10 +45,19 @@ pub fn pause<Action: Owned + Copy>(
   take action: Action,
   take writes: List<Text> = [],
 ) -> Statement<Action> {
+  claim plays_as_step(result, Step {
+    kind: :pause,
+    action: old action,
+    reads: [],
+    writes: old writes,
+  })
+
   :pause(action, writes)
 }
 
 pub fn sequence<Action: Owned + Copy>(take body: List<Statement<Action>>) -> Statement<Action> {
+  claim every input: Input { identical(play(result, input), play_block(old body, input)) }
+
   :sequence(body)
 }
 
@@ -52,6 +68,11 @@ pub fn branch<Action: Owned + Copy>(
   take if_true: List<Statement<Action>> = [],
   take if_false: List<Statement<Action>> = [],
 ) -> Statement<Action> {
+  spec step = Step { kind: :test, action: old test, reads: old reads, writes: [] }
+  claim every input: Input {
+    identical(play(result, input), play_if(step, old if_true, old if_false, input))
+  }
+
   :branch(test, reads, :sequence(if_true), :sequence(if_false))
 }
 
@@ -60,6 +81,13 @@ pub fn repeat<Action: Owned + Copy>(
   take name: Text,
   take body: List<Statement<Action>>,
 ) -> Statement<Action> {
+  claim every input: Input {
+    identical(
+      play(result, input),
+      after_round(old name, result, play_block(old body, input), input),
+    )
+  }
+
   :repeat(name, :sequence(body))
 }
 
@@ -70,17 +98,36 @@ pub fn repeat_while<Action: Owned + Copy>(
   take reads: List<Text> = [],
   take body: List<Statement<Action>> = [],
 ) -> Statement<Action> {
+  spec step = Step { kind: :test, action: old test, reads: old reads, writes: [] }
+  claim every input: Input {
+    identical(play(result, input), play_while(name, step, old body, result, input))
+  } by {
+    constructs.loops_while(name, step, old body, result, input)
+  }
+
   repeat(name, [branch(test, reads, body, [leave(name)])])
 }
 
 // Exits the nearest loop around it that has this name, as `break` does.
-pub fn leave<Action: Owned + Copy>(take name: Text) -> Statement<Action> { :leave(name) }
+pub fn leave<Action: Owned + Copy>(take name: Text) -> Statement<Action> {
+  claim plays_as_exit(result, :leave(old name))
+
+  :leave(name)
+}
 
 // Starts the next round of the nearest loop around it that has this name, as `continue` does.
-pub fn again<Action: Owned + Copy>(take name: Text) -> Statement<Action> { :again(name) }
+pub fn again<Action: Owned + Copy>(take name: Text) -> Statement<Action> {
+  claim plays_as_exit(result, :again(old name))
+
+  :again(name)
+}
 
 // Exits the whole script, as `return` does.
-pub fn finish<Action: Owned + Copy>() -> Statement<Action> { :finish }
+pub fn finish<Action: Owned + Copy>() -> Statement<Action> {
+  claim plays_as_exit(result, :finish)
+
+  :finish
+}
 
 // Runs a block, and then its cleanup however the block is left, as `try` and `finally` do. The
 // cleanup may pause, but no exit may lead out of it.
@@ -88,5 +135,9 @@ pub fn protect<Action: Owned + Copy>(
   take body: List<Statement<Action>>,
   take cleanup: List<Statement<Action>>,
 ) -> Statement<Action> {
+  claim every input: Input {
+    identical(play(result, input), play_finally(old body, old cleanup, input))
+  }
+
   :protect(:sequence(body), :sequence(cleanup))
 }
