@@ -28,7 +28,8 @@ SPEC.md leaves these open. Each has the answer that the package gives today.
 - A script that's canceled during its last cleanup ends as `:canceled`, and so does one that gives up
   a step. Canceling or giving up a script that has ended does nothing.
 - Steps that can't be reached get no states, and their variables and loop names aren't checked. An
-  empty loop, an exit from a cleanup or too many states is refused even there.
+  empty loop, too many states, or a cleanup that would reach an exit out of it is refused even there.
+- If a script has several faults, the error names one of them.
 - A save can be restored any number of times, and each is a run of its own, with its own cleanups.
 - A save is refused if its state isn't a pause, or if it has more or fewer variables than that pause
   keeps. It isn't signed, so someone who can edit it can choose another pause or other values.

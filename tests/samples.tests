@@ -10,14 +10,15 @@ pub type Reply = yes | no | cancel | give_up
 pub const variables: List<Text> = ["a", "b", "c", "d"]
 
 // Each action has a name of its own. If the script is marked, each protected block begins with an
-// action "enter N", and its cleanup with "clean N".
-type Writer { rng: Rng, is_marked: Bool, count: Int = 0 }
+// action "enter N", and its cleanup with "clean N". A careless writer sometimes puts an exit where
+// none may go, or leaves out the step that starts a loop.
+type Writer { rng: Rng, is_marked: Bool, is_careless: Bool, count: Int = 0 }
 
 // What an exit may name, at some place in a script.
 type Scope { depth: Int, loops: List<Text> = [], can_finish: Bool = true }
 
-pub fn script(edit rng: Rng, is_marked: Bool = false) -> Script {
-  var writer = Writer { rng: random.new(u64(rng.below(1 << 60))), is_marked }
+pub fn script(edit rng: Rng, is_marked: Bool = false, is_careless: Bool = false) -> Script {
+  var writer = Writer { rng: random.new(u64(rng.below(1 << 60))), is_marked, is_careless }
   :sequence(writer.block(Scope { depth: 4 }) + writer.block(Scope { depth: 2 }))
 }
 
@@ -41,6 +42,7 @@ fn Writer.block(edit self, scope: Scope) -> List<Script> {
     var exits = List<Script>()
     for name in scope.loops { exits.append([:leave(name), :again(name)]) }
     if scope.can_finish and scope.depth < 3 { exits.push(:finish) }
+    if @slips(8) { exits = [:leave("x"), :again("y"), :leave("z"), :finish] }
     if not exits.is_empty() {
       block.insert(@rng.below(block.size + 1), exits[@rng.below(exits.size)])
     }
@@ -59,6 +61,8 @@ fn Writer.statement(edit self, scope: Scope) -> Script {
     4 => {
       name = ["x", "y", "z"][@rng.below(3)]
       body = @block(Scope { ..scope, loops: scope.loops + [name] })
+
+      if @slips(3) { return pausable.repeat(name, body) }
 
       // The step in front keeps the loop from being refused as empty.
       first: Script = if @rng.below(2) == 0 {
@@ -84,4 +88,37 @@ fn Writer.statement(edit self, scope: Scope) -> Script {
 // A name may come twice.
 fn Writer.names(edit self) -> List<Text> {
   List.filled_by(@rng.below(3), _ => variables[@rng.below(variables.size)])
+}
+
+fn Writer.slips(edit self, odds: Int) -> Bool { @is_careless and @rng.below(odds) == 0 }
+
+// Every tree that has these leaves, and at most `size` statements.
+pub fn all_scripts(leaves: [Script], size: Int) -> List<Script> {
+  var by_size: List<List<Script>> = [[], leaves]
+  for total in 2..=size {
+    var scripts: List<Script> = by_size[total - 1].map(body => Script.repeat("x", body))
+    for first_size in 1..total - 1 {
+      for first in by_size[first_size] {
+        for second in by_size[total - 1 - first_size] {
+          scripts.push(:sequence([first, second]))
+          scripts.push(:branch("test", [], first, second))
+          scripts.push(:protect(first, second))
+        }
+      }
+    }
+
+    by_size.push(scripts)
+  }
+
+  by_size.flat_map(scripts => scripts)
+}
+
+// The statements that are directly inside one.
+pub fn parts(script: Script) -> List<Script> {
+  match script {
+    :act(_, _, _) | :pause(_, _) | :leave(_) | :again(_) | :finish => []
+    :sequence(body) => body
+    :repeat(_, body) => [body]
+    :branch(_, _, first, second) | :protect(first, second) => [first, second]
+  }
 }
