@@ -2,8 +2,9 @@
 // list of nodes with some links left open as exits. The statement around it moves those nodes into
 // its own list, and connects the exits that it's responsible for.
 
-part proofs/fragments
+part proofs/fragments, proofs/exits
 
+import ./faults { has_bad_part, is_empty_loop, is_over_limit, may_exit, may_exit_all, no_replies }
 import ./meaning { Input, Outcome, after_cleanup, ask, play, play_all, weight }
 import ./pausable { ScriptError, Statement, Step }
 
@@ -42,6 +43,22 @@ pub fn flatten<Action: Owned + Copy>(
     every input: Input { identical(result.run(input), play(statement, input)) }
   }
 
+  claim if succeeds { result.is_tidy() }
+  claim if succeeds {
+    every exit: Exit {
+      if exit != :cancel { result.has_exit(exit) == may_exit(statement, exit) }
+    }
+  }
+
+  claim if succeeds { result.nodes.size <= max_states }
+  claim if succeeds {
+    every fault: ScriptError { not has_bad_part(statement, fault) }
+  }
+
+  claim if fails ScriptError(fault) {
+    is_over_limit(fault, max_states) or has_bad_part(statement, fault)
+  }
+
   fragment: Fragment<Action> = match statement {
     :act(action, reads, writes) => single(Step { kind: :act, action, reads, writes })
     :pause(action, writes) => single(Step { kind: :pause, action, reads: [], writes })
@@ -53,6 +70,11 @@ pub fn flatten<Action: Owned + Copy>(
     }
     :repeat(name, body) => {
       round = flatten(body, max_states)
+      prove is_empty_loop(name, body)
+          == (round.entry == :exit(:end) or round.entry == :exit(:again(name))) by {
+        prove identical(round.run(no_replies()), play(body, no_replies()))
+      }
+
       whole = looped(name, round)
       prove every input: Input { identical(whole.run(input), play(statement, input)) } by {
         repeats(name, statement, round, whole, input)
@@ -89,6 +111,23 @@ fn flatten_all<Action: Owned + Copy>(
     }
   }
 
+  claim if succeeds { result.is_tidy() }
+  claim if succeeds {
+    every exit: Exit {
+      if exit != :cancel { result.has_exit(exit) == may_exit_all(body, from, to, exit) }
+    }
+  }
+
+  claim if succeeds {
+    every index in from..to {
+      every fault: ScriptError { not has_bad_part(body[index], fault) }
+    }
+  }
+
+  claim if fails ScriptError(fault) {
+    is_over_limit(fault, max_states) or any index in from..to { has_bad_part(body[index], fault) }
+  }
+
   if from == to { return jump(:end) }
   if to - from == 1 { return flatten(body[from], max_states) }
   middle = from + (to - from) / 2
@@ -98,6 +137,14 @@ fn flatten_all<Action: Owned + Copy>(
     identical(fragment.run(input), play_all(body, from, to, input))
   } by {
     plays_by_halves(body, from, middle, to, input)
+  }
+
+  prove every exit: Exit {
+    if exit != :cancel {
+      fragment.has_exit(exit) == may_exit_all(body, from, to, exit)
+    }
+  } by {
+    exits_by_halves(body, from, middle, to, exit)
   }
 
   check_size(fragment.nodes.size, max_states)
@@ -117,6 +164,8 @@ fn single<Action: Owned + Copy>(take step: Step<Action>) -> Fragment<Action> {
   claim every input: Input { identical(result.run(input), ask(old step, input)) } by {
     asks_first(result.nodes, old step, input)
   }
+
+  claim result.is_tidy() and every exit: Exit { result.has_exit(exit) == (exit == :end) }
 
   Fragment { entry: :node(0), nodes: [new_node(step, :exit(:end), :exit(:end))] }
 }
@@ -143,6 +192,16 @@ fn chain<Action: Owned + Copy>(
   claim result.is_sound()
   claim every input: Input {
     identical(result.run(input), run_chain(first, second, input))
+  }
+
+  proved require first.is_tidy() and second.is_tidy()
+  claim result.is_tidy()
+  claim every exit: Exit {
+    if exit != :cancel {
+      result.has_exit(exit)
+        == ((exit != :end and first.has_exit(exit))
+          or (first.has_exit(:end) and second.has_exit(exit)))
+    }
   }
 
   // Steps that can't be reached get no states.
@@ -180,6 +239,12 @@ fn fork<Action: Owned + Copy>(
     identical(result.run(input), run_fork(old test, if_true, if_false, input))
   }
 
+  proved require if_true.is_tidy() and if_false.is_tidy()
+  claim result.is_tidy()
+  claim every exit: Exit {
+    result.has_exit(exit) == (if_true.has_exit(exit) or if_false.has_exit(exit))
+  }
+
   early = Placement { offset: 1 }
   late = Placement { offset: 1 + if_true.nodes.size }
   var nodes: List<Node<Action>> = [
@@ -199,10 +264,24 @@ fn fork<Action: Owned + Copy>(
 fn looped<Action: Owned + Copy>(name: Text, body: Fragment<Action>) -> Fragment<Action> {
   proved require body.is_sound()
   claim fails == (body.entry == :exit(:end) or body.entry == :exit(:again(name)))
+  claim if fails ScriptError(fault) { fault == :empty_loop(name) }
   claim if succeeds { result.is_sound() }
   claim if succeeds {
     every input: Input {
       identical(result.run(input), run_round(name, body, result, input))
+    }
+  }
+
+  proved require body.is_tidy()
+  claim if succeeds { result.is_tidy() }
+  claim if succeeds {
+    every exit: Exit {
+      result.has_exit(exit)
+        == if exit == :end {
+          body.has_exit(:leave(name))
+        } else {
+          exit != :leave(name) and exit != :again(name) and body.has_exit(exit)
+        }
     }
   }
 
@@ -243,6 +322,22 @@ fn protected<Action: Owned + Copy>(
     }
   }
 
+  proved require body.is_tidy() and cleanup.is_tidy()
+  claim if succeeds { result.is_tidy() }
+  claim if succeeds {
+    every exit: Exit {
+      if exit != :cancel {
+        result.has_exit(exit) == (body.has_exit(exit) and cleanup.has_exit(:end))
+      }
+    }
+  }
+
+  spec escapes = any exit: Exit { exit != :end and exit != :cancel and cleanup.has_exit(exit) }
+  claim if succeeds { not escapes }
+  claim if fails ScriptError(fault) {
+    is_over_limit(fault, max_states) or (fault == :exit_from_cleanup and escapes)
+  }
+
   // Such an exit would skip the rest of the cleanup, and could undo a cancel.
   if cleanup.exits().any(exit => exit != :end and exit != :cancel) {
     fail ScriptError.exit_from_cleanup
@@ -270,13 +365,26 @@ fn protected<Action: Owned + Copy>(
   spec size = canceled_copy + cleanup.nodes.size
   prove every placement in copies { placement.offset + cleanup.nodes.size <= size }
   prove every route in inner.routes { is_inside(route.to, size) }
+  prove every exit in exits { enters_cleanup(inner.route(exit), cleanup.entry, exit) }
   var nodes = body.placed(inner)
+  proof body_exits(inner, body.nodes, nodes, exits, cleanup.entry)
   for index, placement in copies {
     invariant nodes.size == body.nodes.size + index * cleanup.nodes.size
     invariant inner.puts(body.nodes, nodes) and links_are_inside(nodes, size)
     invariant every done in 0..index { copies[done].puts(cleanup.nodes, nodes) }
+    invariant only_cancels(nodes)
+    invariant every exit: Exit {
+      if exit != :cancel {
+        has_exit(nodes, exit)
+          == ((cleanup.entry == :exit(:end) and has_exit(body.nodes, exit))
+            or (has_exit(cleanup.nodes, :end) and exits[..index].has(exit)))
+      }
+    }
 
-    nodes.append(cleanup.placed(placement))
+    moved = cleanup.placed(placement)
+    proof copy_exits(placement, exits[index], canceled_copy, cleanup.nodes, moved)
+    proof joined_exits(nodes, moved)
+    nodes.append(moved)
   }
 
   whole = Fragment { entry: inner.link(body.entry), nodes }
@@ -292,6 +400,9 @@ fn protected<Action: Owned + Copy>(
 // Returns each way that the fragment can be left, once.
 pub fn Fragment.exits(self) -> List<Exit> {
   claim is_listed(@entry, result) and lists_exits(@nodes, result)
+  claim if @is_tidy() {
+    every exit in result { exit == :cancel or @has_exit(exit) }
+  }
 
   var exits = List<Exit>()
   note_exit(edit exits, @entry)
