@@ -2,8 +2,21 @@
 // tree alone, and none of this is compiled.
 
 import ./fragments { Exit }
-import ./meaning { Input, play, weight }
-import ./pausable { ScriptError, Statement }
+import ./meaning { Future, Input, Reply, play, weight }
+import ./pausable { ScriptError, Statement, Step }
+
+pub spec fn has_fault<Action: Owned + Copy>(
+  script: Statement<Action>,
+  inputs: [Text],
+  fault: ScriptError,
+) -> Bool {
+  match fault {
+    :no_such_loop(name) => may_exit(script, :leave(name)) or may_exit(script, :again(name))
+    :empty_loop(_) | :exit_from_cleanup => has_bad_part(script, fault)
+    :unset_variable(name) => needs_input(script, name) and not inputs.has(name)
+    :too_many_states(_) => false
+  }
+}
 
 // Whether some answers to its tests lead out of a statement by this exit. A cancel doesn't count.
 pub spec fn may_exit<Action: Owned + Copy>(statement: Statement<Action>, exit: Exit) -> Bool {
@@ -57,6 +70,8 @@ pub spec fn has_bad_part<Action: Owned + Copy>(
 ) -> Bool {
   decreases weight(statement)
 
+  claim if result { fault is :empty_loop(_) | :exit_from_cleanup }
+
   match statement {
     :act(_, _, _) | :pause(_, _) | :leave(_) | :again(_) | :finish => false
     :sequence(body) => any inner in body { has_bad_part(inner, fault) }
@@ -67,6 +82,47 @@ pub spec fn has_bad_part<Action: Owned + Copy>(
     :protect(body, cleanup) => has_bad_part(body, fault)
       or has_bad_part(cleanup, fault)
       or (fault == :exit_from_cleanup and may_escape(cleanup))
+  }
+}
+
+// Whether some replies lead to a step that reads the variable, and none of them writes it.
+pub spec fn needs_input<Action: Owned + Copy>(script: Statement<Action>, name: Text) -> Bool {
+  opaque
+
+  any future: Future { reads_unwritten(script, name, future.replies) }
+}
+
+pub spec fn reads_unwritten<Action: Owned + Copy>(
+  script: Statement<Action>,
+  name: Text,
+  replies: [Reply],
+) -> Bool {
+  step_after(script, replies) is some(step)
+    and step.reads.has(name)
+    and every at in 0..replies.size { not is_written_at(script, name, replies, at) }
+}
+
+pub spec fn is_written_at<Action: Owned + Copy>(
+  script: Statement<Action>,
+  name: Text,
+  replies: [Reply],
+  at: Int,
+) -> Bool {
+  require 0 <= at < replies.size
+
+  replies[at] is :yes | :no
+    and step_after(script, replies[..at]) is some(step)
+    and step.writes.has(name)
+}
+
+pub spec fn step_after<Action: Owned + Copy>(
+  script: Statement<Action>,
+  replies: [Reply],
+) -> Step<Action>? {
+  if play(script, Input { replies, at: 0, in_cleanup: false }) is :waiting(step) {
+    step
+  } else {
+    none
   }
 }
 

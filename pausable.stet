@@ -2,10 +2,13 @@
 
 pub module
 
-part script, stepper, saving, proofs/states
+part script, stepper, saving, proofs/states, proofs/inputs
 
 import ./constructs { after_round, play_block, play_finally, play_if, play_while }
 import ./constructs { plays_as_exit, plays_as_step }
+import ./faults {
+  has_fault, is_over_limit, is_written_at, needs_input, reads_unwritten, step_after,
+}
 import ./fragments { Link, Node }
 import ./liveness
 import ./meaning { Future, Input, Reply, after, agrees, is_closed, is_target, leads_to_read }
@@ -75,9 +78,36 @@ pub fn compile<Action: Owned + Copy>(
     }
   }
 
+  // A script that has no fault is compiled, unless it's too large, and an error names a real fault.
+  claim if succeeds {
+    every fault: ScriptError { not has_fault(script, old inputs, fault) }
+  }
+
+  claim if fails ScriptError(fault) {
+    has_fault(script, old inputs, fault) or is_over_limit(fault, max_states)
+  }
+
+  claim if succeeds {
+    result.inputs == old inputs and result.states.size <= max_states
+  }
+
   whole = fragments.flatten(script, max_states)
   entry = target_of(whole.entry)
   var states = whole.nodes.map(node => state_of(node))
+  prove every future: Future {
+    agrees(states, reached(states, entry, future.replies), script, future.replies)
+  } by {
+    states_follow_nodes(states, entry, whole.nodes, whole.entry, Input {
+      replies: future.replies,
+      at: 0,
+      in_cleanup: false,
+    })
+  }
+
+  prove every name: Text { may_read(states, entry, name) == needs_input(script, name) } by {
+    needs_what_the_script_does(states, entry, script, name)
+  }
+
   needs = liveness.find_needs(states, entry)
   for name in needs.at_entry {
     if not inputs.has(name) { fail :unset_variable(name) }
