@@ -1,6 +1,8 @@
 // What's wrong with a script that `compile` refuses, for the claims to refer to. These look at the
 // tree alone, and none of this is compiled.
 
+part proofs/scopes
+
 import ./fragments { Exit }
 import ./meaning { Future, Input, Reply, play, weight }
 import ./pausable { ScriptError, Statement, Step }
@@ -129,4 +131,37 @@ pub spec fn step_after<Action: Owned + Copy>(
 // This doesn't say how many states a script needs, but only that the caller has set a limit.
 pub spec fn is_over_limit(fault: ScriptError, max_states: Int) -> Bool {
   fault == :too_many_states(max_states) and max_states < Int.max_value()
+}
+
+// The rule that a user goes by: each exit is written inside its loop, with no cleanup between them.
+pub spec fn is_well_scoped<Action: Owned + Copy>(
+  statement: Statement<Action>,
+  allowed: [Exit],
+) -> Bool {
+  decreases weight(statement)
+
+  match statement {
+    :act(_, _, _) | :pause(_, _) => true
+    :sequence(body) => every inner in body { is_well_scoped(inner, allowed) }
+    :branch(_, _, if_true, if_false) =>
+      is_well_scoped(if_true, allowed) and is_well_scoped(if_false, allowed)
+    :repeat(name, body) => is_well_scoped(body, allowed + [:leave(name), :again(name)])
+    :leave(name) => allowed.has(:leave(name))
+    :again(name) => allowed.has(:again(name))
+    :finish => allowed.has(:finish)
+    :protect(body, cleanup) => is_well_scoped(body, allowed) and is_well_scoped(cleanup, [])
+  }
+}
+
+// A script that keeps that rule is never refused for an exit. This would catch a `may_exit` that
+// saw too many.
+pub proof fn scoped_exits_are_no_fault(script: Statement<Int>, inputs: [Text], name: Text) {
+  require is_well_scoped(script, [:finish])
+
+  claim not has_fault(script, inputs, :no_such_loop(name))
+  claim not has_fault(script, inputs, :exit_from_cleanup)
+
+  stays_in_scope(script, [:finish], :leave(name))
+  stays_in_scope(script, [:finish], :again(name))
+  cleanups_stay_in_scope(script, [:finish])
 }
