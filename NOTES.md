@@ -2,12 +2,16 @@
 
 ## Open questions
 SPEC.md leaves these open. Each has the answer that the package gives today.
+- **If a step is given up in a cleanup that's written inside another cleanup, does the outer one go
+  on?** No. The step is in both, and the rest of both is dropped, as when an exception leaves nested
+  `finally` blocks. Going on would let the outer one read what the inner one never wrote, so some
+  scripts that compile today would be refused. A step that must run anyway needs its own `protect`.
 - **How fine is a state?** There is one for each action, test and pause, so that the caller can
   cancel anywhere. Only the states that are pauses can be saved.
 - **May a cleanup pause, and what if it's canceled there?** It may, since a protocol's goodbye often
   waits for an answer. A cancel doesn't cut a cleanup short. It takes effect when the cleanup ends.
 - **What if an action can't be done?** The caller gives it up, which cancels the script. In a cleanup
-  that also drops the rest of that one cleanup. The other entered cleanups still run.
+  that also drops the rest of it. Every entered cleanup that hasn't begun yet still runs.
 - **What does "may read" mean?** That some series of replies leads to a read before the next write.
   The package can't see inside a test, so it takes both answers as possible, and a cancel too.
 

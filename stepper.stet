@@ -132,7 +132,7 @@ pub fn Stepper.cancel(edit self) {
 }
 
 // Replies that the current step can't be done, as when an action fails. It's like `cancel`, but
-// always drops the step, and in a cleanup it drops the rest of that cleanup too.
+// always drops the step, and it drops the rest of each cleanup that the step is in.
 pub fn Stepper.give_up(edit self) {
   claim @follows(old self, :give_up, [])
 

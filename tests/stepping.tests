@@ -108,3 +108,11 @@ test "giving up in a cleanup drops the rest of it, but no other cleanup" {
   run.give_up()
   expect perform_actions(edit run) == ["stop timer", "outer"] and run.request() == :canceled
 }
+
+test "giving up in a cleanup that's inside another drops the rest of both" {
+  var run = run_waiting_in_a_cleanup()
+  run.advance()
+  expect run.request() == :act("stop timer", [])
+  run.give_up()
+  expect perform_actions(edit run) == ["outer"] and run.request() == :canceled
+}

@@ -1,0 +1,63 @@
+// Marks a script, so that its requests alone show which blocks are entered and which cleanups run.
+// This is only for the tests and the proofs, and the package's users can't import it.
+
+import ./pausable { Statement }
+
+// What a step is directly inside: no `protect`, or the block or the cleanup of the one with this
+// number.
+pub type Place = outside | block(Int) | cleanup(Int)
+
+// The script's own actions become `work`. Each `protect` gets three more: `enter` just before it,
+// and `begin` and `end` around its cleanup. So a block is seen even if it has no steps.
+pub type Mark<Action: Owned + Copy> =
+  | work(action: Action, inside: Place)
+  | enter(number: Int, inside: Place)
+  | begin(number: Int)
+  | end(number: Int)
+
+pub fn marked<Action: Owned + Copy>(script: Statement<Action>) -> Statement<Mark<Action>> {
+  var count = 0
+  mark(script, :outside, edit count)
+}
+
+fn mark<Action: Owned + Copy>(
+  statement: Statement<Action>,
+  inside: Place,
+  edit count: Int,
+) -> Statement<Mark<Action>> {
+  match statement {
+    :act(action, reads, writes) => :act(:work(action, inside), reads, writes)
+    :pause(action, writes) => :pause(:work(action, inside), writes)
+    :sequence(body) => {
+      var parts = List<Statement<Mark<Action>>>()
+      for inner in body { parts.push(mark(inner, inside, edit count)) }
+      :sequence(parts)
+    }
+    :branch(test, reads, if_true, if_false) => {
+      :branch(
+        :work(test, inside),
+        reads,
+        mark(if_true, inside, edit count),
+        mark(if_false, inside, edit count),
+      )
+    }
+    :repeat(name, body) => :repeat(name, mark(body, inside, edit count))
+    :leave(name) => :leave(name)
+    :again(name) => :again(name)
+    :finish => :finish
+    :protect(body, cleanup) => {
+      count += 1
+      number = count
+      block = mark(body, :block(number), edit count)
+      steps = mark(cleanup, :cleanup(number), edit count)
+      :sequence([
+        :act(:enter(number, inside), [], []),
+        :protect(block, :sequence([
+          :act(:begin(number), [], []),
+          steps,
+          :act(:end(number), [], []),
+        ])),
+      ])
+    }
+  }
+}

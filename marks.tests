@@ -1,0 +1,104 @@
+// Watches the requests of marked scripts, so it doesn't depend on any idea of how a script is run.
+
+import random { Rng }
+import ./pausable { Machine, Step, Stepper }
+import ./tests/samples { Reply, Script }
+
+// The blocks whose cleanups are owed, and the cleanups that are running, with the innermost last.
+type Watcher { open: List<Place> = [] }
+
+fn Watcher.see(edit self, mark: Mark<Text>, reply: Reply) {
+  innermost = @open.last() else Place.outside
+  match mark {
+    :work(_, inside) | :enter(_, inside) => expect innermost == inside
+    :begin(number) => expect innermost == :block(number)
+    :end(number) => expect innermost == :cleanup(number)
+  }
+
+  if reply is :cancel { return }
+  if mark is :begin(_) | :end(_) { _ = @open.pop() }
+  if reply is :give_up {
+    @open.retain(place => place is :block(_))
+  } else if mark is :enter(number, _) {
+    @open.push(:block(number))
+  } else if mark is :begin(number) {
+    @open.push(:cleanup(number))
+  }
+}
+
+fn send<Action: Owned + Copy>(edit run: Stepper<Action, Int>, step: Step<Action>, reply: Reply) {
+  match reply {
+    :cancel => run.cancel()
+    :give_up => run.give_up()
+    _ if step.kind is :test => run.decide(reply is :yes)
+    _ => run.advance(List.filled(step.writes.size, 0))
+  }
+}
+
+fn start<Action: Owned + Copy>(machine: Machine<Action>) -> Stepper<Action, Int> {
+  machine.start(List.filled(samples.variables.size, 0))
+}
+
+// Any step may be canceled or given up, even a mark.
+fn watch(machine: Machine<Mark<Text>>, replies: [Reply]) {
+  var run = start(machine), watcher = Watcher {}
+  for reply in replies + List.filled(machine.states.size, Reply.give_up) {
+    :state(number) = run.at else break
+    step = machine.states[number].step
+    watcher.see(step.action, reply)
+    send(edit run, step, reply)
+  }
+
+  expect run.at is not :state(_) and watcher.open == []
+}
+
+// Runs a script in step with its marked copy, whose marks are all done at once.
+fn watch_beside(plain: Machine<Text>, copied: Machine<Mark<Text>>, replies: [Reply]) {
+  var run = start(plain), twin = start(copied), watcher = Watcher {}
+  for reply in replies {
+    while twin.request() is :act(mark, _) and mark is not :work(_, _) {
+      watcher.see(mark, :yes)
+      twin.advance()
+    }
+
+    :state(number) = run.at else {
+      expect twin.at == run.at and watcher.open == []
+      return
+    }
+
+    :state(twin_number) = twin.at else panic("the marked script ended first")
+    step = plain.states[number].step
+    twin_step = copied.states[twin_number].step
+    expect twin_step.action is :work(action, _) and action == step.action
+    watcher.see(twin_step.action, reply)
+    send(edit run, step, reply)
+    send(edit twin, twin_step, reply)
+  }
+}
+
+fn check(script: Script, tries: Int, edit rng: Rng) {
+  plain = pausable.compile(script, samples.variables)
+  twin = pausable.compile(marked(script), samples.variables)
+  for _ in 0..tries {
+    watch(twin, samples.replies(edit rng))
+    watch_beside(plain, twin, samples.replies(edit rng))
+  }
+}
+
+test "each entered cleanup runs exactly once and to its end, innermost first" (seed: u64) {
+  var rng = random.new(seed)
+  check(samples.script(edit rng), 10, edit rng)
+}
+
+// Most of these have a block or a cleanup that's empty, or that starts with an exit.
+test "so do the cleanups of every small script" {
+  var rng = random.new(1), compiled = 0
+  leaves: List<Script> = [:pause("wait", []), :sequence([]), :leave("x"), :again("x"), :finish]
+  for script in samples.all_scripts(leaves, 6) {
+    _ = pausable.compile(script) catch _ { continue }
+    compiled += 1
+    check(script, 5, edit rng)
+  }
+
+  expect compiled > 1_000
+}
