@@ -1,10 +1,10 @@
 // What's wrong with a script that `compile` refuses, for the claims to refer to. These look at the
 // tree alone, and none of this is compiled.
 
-part proofs/scopes
+part proofs/scopes, proofs/outcomes
 
 import ./fragments { Exit }
-import ./meaning { Future, Input, Reply, play, weight }
+import ./meaning { Future, Input, Reply, ask, play, play_all, weight }
 import ./pausable { ScriptError, Statement, Step }
 
 pub spec fn has_fault<Action: Owned + Copy>(

@@ -1,6 +1,7 @@
 // Marks a script, so that its requests alone show which blocks are entered and which cleanups run.
 // This is only for the tests and the proofs, and the package's users can't import it.
 
+import ./meaning { weight }
 import ./pausable { Statement }
 
 // What a step is directly inside: no `protect`, or the block or the cleanup of the one with this
@@ -16,6 +17,8 @@ pub type Mark<Action: Owned + Copy> =
   | end(number: Int)
 
 pub fn marked<Action: Owned + Copy>(script: Statement<Action>) -> Statement<Mark<Action>> {
+  claim is_marked(result, :outside)
+
   var count = 0
   mark(script, :outside, edit count)
 }
@@ -25,6 +28,8 @@ fn mark<Action: Owned + Copy>(
   inside: Place,
   edit count: Int,
 ) -> Statement<Mark<Action>> {
+  claim is_marked(result, inside)
+
   match statement {
     :act(action, reads, writes) => :act(:work(action, inside), reads, writes)
     :pause(action, writes) => :pause(:work(action, inside), writes)
@@ -60,4 +65,36 @@ fn mark<Action: Owned + Copy>(
       ])
     }
   }
+}
+
+// Whether each step's mark says where the step is. This holds however the blocks are numbered.
+pub spec fn is_marked<Action: Owned + Copy>(
+  statement: Statement<Mark<Action>>,
+  inside: Place,
+) -> Bool {
+  decreases weight(statement)
+
+  match statement {
+    :act(action, _, _) | :pause(action, _) => is_work(action, inside)
+    :sequence([
+      :act(:enter(number, place), _, _),
+      :protect(block, :sequence([:act(:begin(begun), _, _), steps, :act(:end(ended), _, _)])),
+    ]) => {
+      place == inside
+        and begun == number
+        and ended == number
+        and is_marked(block, :block(number))
+        and is_marked(steps, :cleanup(number))
+    }
+    :sequence(body) => every inner in body { is_marked(inner, inside) }
+    :branch(test, _, if_true, if_false) =>
+      is_work(test, inside) and is_marked(if_true, inside) and is_marked(if_false, inside)
+    :repeat(_, body) => is_marked(body, inside)
+    :leave(_) | :again(_) | :finish => true
+    :protect(_, _) => false
+  }
+}
+
+pub spec fn is_work<Action: Owned + Copy>(mark: Mark<Action>, inside: Place) -> Bool {
+  mark is :work(_, place) and place == inside
 }

@@ -91,6 +91,7 @@ pub spec fn ask<Action: Owned + Copy>(step: Step<Action>, input: Input) -> Outco
   decreases input.remaining()
 
   claim if result is :left(_, next) { input.at < next <= input.replies.size }
+  claim if result is :left(exit, _) { exit == :end or exit == :cancel }
 
   if input.remaining() == 0 { return :waiting(step) }
   match input.replies[input.at] {

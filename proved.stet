@@ -1,9 +1,12 @@
 // Laws about whole runs, stated on functions that make the real calls. This file is only here for
 // its proofs, and the package's users can't import it.
 
+import ./cleanups
+import ./faults
+import ./marks { Mark, Place }
 import ./meaning { Reply, agrees, may_read, reached }
 import ./liveness
-import ./pausable { Machine, Statement, Stepper, assigned }
+import ./pausable { Machine, Request, Statement, Stepper, assigned }
 
 pub type Call = advance(List<Int>) | decide(Bool) | cancel | give_up
 
@@ -22,7 +25,7 @@ spec fn values_of(call: Call) -> [Int] {
   if call is :advance(values) { values } else { [] }
 }
 
-spec fn accepts(run: Run, call: Call) -> Bool {
+spec fn accepts<Action: Owned + Copy>(run: Stepper<Action, Int>, call: Call) -> Bool {
   match call {
     :advance(values) =>
       run.step() is some(step) and step.kind is not :test and step.writes.size == values.size
@@ -31,7 +34,7 @@ spec fn accepts(run: Run, call: Call) -> Bool {
   }
 }
 
-fn make(edit run: Run, call: Call) {
+fn make<Action: Owned + Copy>(edit run: Stepper<Action, Int>, call: Call) {
   claim succeeds == accepts(old run, call)
   claim if succeeds {
     run.follows(old run, reply_of(call), values_of(call))
@@ -67,6 +70,56 @@ pub fn step_through(
   }
 
   run
+}
+
+// Each entered cleanup runs exactly once and to its end, innermost first. The watcher in
+// cleanups.stet judges that from the requests alone, so this would fail if the code and
+// meaning.stet had the same mistake. Since it holds after any calls, it holds of every request on
+// the way.
+pub fn cleanups_run_once(
+  script: Statement<Int>,
+  names: List<Text>,
+  inputs: [Int],
+  calls: [Call],
+) -> ProofOnly<Bool> {
+  claim if succeeds { result }
+
+  spec replies = calls.map(call => reply_of(call))
+  marked = marks.marked(script)
+  machine = pausable.compile(marked, names)
+  var run: Stepper<Mark<Int>, Int> = machine.start(inputs)
+  spec var open: [Place] = []
+  for index, call in calls {
+    invariant run.is_run_of(machine)
+      and run.at == reached(machine.states, machine.entry, replies[..index])
+    invariant open == cleanups.open_at(marked, replies, index)
+
+    prove agrees(machine.states, run.at, marked, replies[..index])
+    proof pausable.reaches_next(machine.states, machine.entry, replies, index)
+    request = run.request()
+    spec open = if mark_of(request) is some(mark) {
+      cleanups.open_after(open, mark, reply_of(call))
+    } else {
+      open
+    }
+
+    make(edit run, call)
+  }
+
+  prove not faults.has_fault(marked, names, :exit_from_cleanup)
+  proof cleanups.keeps_the_rule_throughout(marked, replies, calls.size)
+  prove agrees(machine.states, run.at, marked, replies[..calls.size])
+  request = run.request()
+  proof_only(
+    if mark_of(request) is some(mark) { cleanups.may_request(open, mark) } else { open.size == 0 }
+  )
+}
+
+spec fn mark_of(request: Request<Mark<Int>, Int>) -> Mark<Int>? {
+  match request {
+    :act(mark, _) | :test(mark, _) | :pause(mark) => mark
+    :finished | :canceled => none
+  }
 }
 
 // Two runs at the same state, which may differ only in variables that can't be read again.

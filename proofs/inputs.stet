@@ -111,7 +111,7 @@ proof fn is_at_same_step<Action: Owned + Copy>(
   }
 }
 
-proof fn reaches_next<Action: Owned + Copy>(
+internal proof fn reaches_next<Action: Owned + Copy>(
   states: [State<Action>],
   from: Target,
   replies: [Reply],
