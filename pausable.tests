@@ -157,3 +157,60 @@ test "an error says what's wrong" {
   expect "{StepError.wrong_value_count(1, 2)}" == "the script needs 1 value here, but was given 2"
   expect "{RestoreError.not_a_pause(3)}" == "the save is at state 3, which isn't a pause"
 }
+
+fn plain_state(
+  kind: Kind = :act,
+  take reads: List<Text> = [],
+  take writes: List<Text> = [],
+) -> State<Text> {
+  State {
+    step: Frozen.of(Step { kind, action: "x", reads, writes }),
+    next: :finished,
+    if_false: :finished,
+    on_cancel: :finished,
+    on_give_up: :finished,
+  }
+}
+
+// No script changes just `on_give_up`, say, so these states are made by hand.
+test "each link, kind and variable of each state counts toward the shape" {
+  plain = plain_state()
+  var states: List<State<Text>> = [plain, plain_state(:test), plain_state(:pause)]
+  for target in [Target.canceled, :state(0), :state(1), :state(11)] {
+    states.push(State { ..plain, next: target })
+    states.push(State { ..plain, if_false: target })
+    states.push(State { ..plain, on_cancel: target })
+    states.push(State { ..plain, on_give_up: target })
+  }
+
+  states.push(State { ..plain, next: :state(1), if_false: :state(11) })
+  states.push(State { ..plain, next: :state(11), if_false: :state(1) })
+
+  // Some of these names look like the text that's hashed.
+  name_lists: List<List<Text>> = [
+    [""],
+    ["a"],
+    ["b"],
+    ["a", "b"],
+    ["b", "a"],
+    ["a", "a"],
+    ["ab"],
+    ["a <b"],
+    ["a >b"],
+    ["a <1:b"],
+    ["a >1:b"],
+    ["a;act finished finished finished finished"],
+  ]
+
+  for names in name_lists {
+    states.push(plain_state(reads: names))
+    states.push(plain_state(writes: names))
+  }
+
+  states.push(plain_state(reads: ["a"], writes: ["b"]))
+  var shapes = Set<Text>()
+  for first in states {
+    expect shapes.add(shape_of([first]))
+    for second in states { expect shapes.add(shape_of([first, second])) }
+  }
+}

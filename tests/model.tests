@@ -1,6 +1,7 @@
 // Compares the stepper with an interpreter that walks the tree, and shares no code with the
 // package.
 
+import bytes
 import json
 import pausable { Saved, Stepper }
 import random
@@ -117,7 +118,7 @@ fn send(edit run: Run, machine: pausable.Machine<Text>, reply: Reply, turn: Int)
   }
 }
 
-// If it's forgetful, it replaces the run at each pause with one that's restored from JSON.
+// If it's forgetful, it replaces the run at each pause with one that's been through JSON and bytes.
 fn step_through(
   machine: pausable.Machine<Text>,
   replies: [Reply],
@@ -129,6 +130,8 @@ fn step_through(
     if run.at is not :state(_) { break }
     if is_forgetful and run.request() is :pause(_) {
       run = machine.restore(json.decode<Saved<Int>>(json.encode(run.save())))
+      saved = bytes.try_decode<Saved<Int>>(bytes.encode(run.save()))
+      run = machine.restore(saved else panic("it was just written"))
     }
 
     send(edit run, machine, reply, turn)

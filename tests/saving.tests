@@ -1,6 +1,7 @@
 import bytes
 import json
-import pausable { Machine, Saved, Stepper, act, pause, protect }
+import pausable { Machine, Saved, Stepper, act, branch, finish, pause, protect }
+import ./samples { Script }
 
 type Run = Stepper<Text, Int>
 
@@ -74,4 +75,71 @@ test "a damaged save is refused" {
   var variables = Map<Text, Int>()
   for name in each("till", "till prize", "till price spare").words() { variables[name] = 1 }
   expect shop().restore(Saved { ..saved, variables }) fails :wrong_variables
+}
+
+fn first_save(machine: Machine<Text>) -> Saved<Int> {
+  run: Run = machine.start(machine.inputs.map(_ => 0))
+  run.save()
+}
+
+// The pause has the same number and variables in each, so only the shape can tell them apart.
+fn after_a_pause(take rest: Script) -> Machine<Text> {
+  pausable.compile(pausable.sequence([pause("wait"), rest]), ["a"])
+}
+
+test "a save is refused after a change to one link or one kind of step" {
+  (first, second): (Script, Script) = each(
+    (act("x"), pause("x")),
+    (act("x"), branch("x")),
+    (act("x"), pausable.repeat("loop", [act("x")])),
+    (branch("t", if_true: [act("x")]), branch("t", if_false: [act("x")])),
+    (
+      pausable.sequence([branch("t", if_true: [finish()]), act("x")]),
+      pausable.sequence([branch("t"), act("x")]),
+    ),
+    (
+      protect([act("x"), act("y")], cleanup: [act("z")]),
+      pausable.sequence([act("x"), protect([act("y")], cleanup: [act("z")])]),
+    ),
+  )
+
+  expect after_a_pause(second).restore(first_save(after_a_pause(first))) fails :different_script
+}
+
+test "small scripts have the same shape just when their states differ only in actions" {
+  leaves: List<Script> = [
+    :act("x", [], []),
+    :act("x", ["a"], []),
+    :act("x", [], ["a"]),
+    :pause("x", []),
+    :pause("reworded", []),
+    :leave("x"),
+    :finish,
+  ]
+
+  var shapes = Map<Text, Text>(), listings = Map<Text, Text>()
+  for script in samples.all_scripts(leaves, 6) {
+    machine = pausable.compile(script, ["a"]) catch _ { continue }
+    listing = machine.listing(_ => "")
+    expect shapes.get_or_insert(listing, machine.shape) == machine.shape
+    expect listings.get_or_insert(machine.shape, listing) == listing
+  }
+
+  expect shapes.size > 1_000
+}
+
+// If this has to change, users' saves will no longer be restored.
+test "a script with tests, loops and nested cleanups keeps its shape" {
+  script: Script = pausable.repeat_while(
+    "loop",
+    "more",
+    ["a"],
+    [
+      protect([branch("t", ["a", "é"], [finish()])], cleanup: [
+        protect([pause("p", ["b", "a"])], cleanup: [act("x", ["a"], ["b"])]),
+      ]),
+    ],
+  )
+
+  expect pausable.compile(script, ["a", "é"]).shape == "73942d16f92985db"
 }
