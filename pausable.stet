@@ -2,7 +2,7 @@
 
 pub module
 
-part script, stepper, saving, proofs/states, proofs/inputs
+part script, stepper, saving, proofs/states, proofs/inputs, proofs/shapes
 
 import ./constructs { after_round, play_block, play_finally, play_if, play_while }
 import ./constructs { plays_as_exit, plays_as_step }
@@ -90,6 +90,8 @@ pub fn compile<Action: Owned + Copy>(
   claim if succeeds {
     result.inputs == old inputs and result.states.size <= max_states
   }
+
+  claim if succeeds { result.shape == hash_of(result.states).hex(16) }
 
   whole = fragments.flatten(script, max_states)
   entry = target_of(whole.entry)

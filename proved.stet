@@ -6,7 +6,8 @@ import ./faults
 import ./marks { Mark, Place }
 import ./meaning { Reply, agrees, may_read, reached }
 import ./liveness
-import ./pausable { Machine, Request, Statement, Stepper, assigned }
+import ./pausable { Machine, Request, State, Statement, Stepper, assigned }
+import ./pausable { differ_only_in_actions, hash_of, outlines }
 
 pub type Call = advance(List<Int>) | decide(Bool) | cancel | give_up
 
@@ -120,6 +121,16 @@ spec fn mark_of(request: Request<Mark<Int>, Int>) -> Mark<Int>? {
     :act(mark, _) | :test(mark, _) | :pause(mark) => mark
     :finished | :canceled => none
   }
+}
+
+// Two machines hash the same text exactly when only their actions differ. So each refuses the
+// other's saves after any other change, unless the two texts happen to have the same hash.
+pub proof fn shapes_tell_apart(first: [State<Int>], second: [State<Int>]) {
+  claim (outlines(first) == outlines(second)) == differ_only_in_actions(first, second)
+  claim if differ_only_in_actions(first, second) { hash_of(first) == hash_of(second) }
+
+  pausable.outlines_tell_apart(first, second)
+  if differ_only_in_actions(first, second) { pausable.hash_alike(first, second) }
 }
 
 // Two runs at the same state, which may differ only in variables that can't be read again.
