@@ -18,6 +18,7 @@ pub fn find_needs<Action: Owned + Copy>(states: [State<Action>], entry: Target) 
   proved require is_closed(states) and is_target(states, entry)
   claim every name: Text { result.at_entry.has(name) == may_read(states, entry, name) }
   claim result.at_pauses.size == states.size
+  claim every names in result.at_pauses { names.all_distinct(name => name) }
   claim every number, state in states {
     every name: Text {
       result.at_pauses[number].has(name)
@@ -43,6 +44,8 @@ pub fn find_needs<Action: Owned + Copy>(states: [State<Action>], entry: Target) 
             and may_read(states, :state(number), other))
       }
     }
+
+    invariant every names in at_pauses { names.all_distinct(each => each) }
 
     needing = states_needing(states, edges, name, readers)
     if entry is :state(first) and needing.has(first) { at_entry.push(name) }

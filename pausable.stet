@@ -40,6 +40,7 @@ pub type Machine<Action: Owned + Copy> {
 }
   claim is_closed(@states) and is_target(@states, @entry)
   claim saves_are_exact(@states)
+  claim every state in @states.value { state.saves.all_distinct(name => name) }
   claim every name: Text {
     if may_read(@states, @entry, name) { @inputs.has(name) }
   }

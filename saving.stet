@@ -54,6 +54,7 @@ pub fn Machine.restore<Action: Owned + Copy, Value: Owned + Copy>(
   take saved: Saved<Value>,
 ) -> Stepper<Action, Value> fails RestoreError {
   claim succeeds == @fits(old saved)
+  claim (fails :different_script) == ((old saved).shape != @shape)
   claim if succeeds {
     result.is_run_of(self) and result.at == :state((old saved).state)
   }
@@ -67,6 +68,7 @@ pub fn Machine.restore<Action: Owned + Copy, Value: Owned + Copy>(
   if saved.shape != @shape { fail :different_script }
   state = @states.get(saved.state) else fail :not_a_pause(saved.state)
   if state.step.kind is not :pause { fail :not_a_pause(saved.state) }
+  proof counts_names(saved.variables.keys(), state.saves)
   if saved.variables.size > state.saves.size
       or not state.saves.all(name => saved.variables.has(name)) {
     fail :wrong_variables
@@ -82,8 +84,7 @@ pub spec fn Machine.fits<Action: Owned + Copy, Value: Owned + Copy>(
   state = @states.get(saved.state) else return false
   saved.shape == @shape
     and state.step.kind is :pause
-    and saved.variables.size <= state.saves.size
-    and every name in state.saves { saved.variables.has(name) }
+    and every name: Text { saved.variables.has(name) == state.saves.has(name) }
 }
 
 // Hashes all but the actions, so that a script's wording can change without spoiling its saves.

@@ -105,3 +105,16 @@ proof fn needs_no_more<Action: Owned + Copy>(states: [State<Action>], number: Si
     liveness.may_read_later(states, number, reply, name)
   }
 }
+
+// If neither list has a name twice, and one has all of the other's, their sizes show if it has
+// more.
+proof fn counts_names(names: [Text], saves: [Text]) {
+  require names.all_distinct(name => name), saves.all_distinct(name => name)
+
+  claim if every name in saves { names.has(name) } {
+    (names.size <= saves.size) == every name in names { saves.has(name) }
+  }
+
+  if every name in saves { names.has(name) } { pigeonhole(saves, name => name, names) }
+  if every name in names { saves.has(name) } { pigeonhole(names, name => name, saves) }
+}
