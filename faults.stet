@@ -161,6 +161,7 @@ pub proof fn scoped_exits_are_no_fault(script: Statement<Int>, inputs: [Text], n
   claim not has_fault(script, inputs, :no_such_loop(name))
   claim not has_fault(script, inputs, :exit_from_cleanup)
 
+  // Either kind of exit could name a loop that isn't there.
   stays_in_scope(script, [:finish], :leave(name))
   stays_in_scope(script, [:finish], :again(name))
   cleanups_stay_in_scope(script, [:finish])

@@ -71,9 +71,7 @@ pub fn flatten<Action: Owned + Copy>(
     :repeat(name, body) => {
       round = flatten(body, max_states)
       prove is_empty_loop(name, body)
-          == (round.entry == :exit(:end) or round.entry == :exit(:again(name))) by {
-        prove identical(round.run(no_replies()), play(body, no_replies()))
-      }
+        == (round.entry == :exit(:end) or round.entry == :exit(:again(name)))
 
       whole = looped(name, round)
       prove every input: Input { identical(whole.run(input), play(statement, input)) } by {

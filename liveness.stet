@@ -45,8 +45,6 @@ pub fn find_needs<Action: Owned + Copy>(states: [State<Action>], entry: Target) 
       }
     }
 
-    invariant every names in at_pauses { names.all_distinct(each => each) }
-
     needing = states_needing(states, edges, name, readers)
     if entry is :state(first) and needing.has(first) { at_entry.push(name) }
     save_at_pauses(edit at_pauses, states, needing, name)

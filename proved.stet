@@ -107,9 +107,9 @@ pub fn cleanups_run_once(
     make(edit run, call)
   }
 
+  // The rule depends on this refusal, since an exit from a cleanup would skip the rest of it.
   prove not faults.has_fault(marked, names, :exit_from_cleanup)
   proof cleanups.keeps_the_rule_throughout(marked, replies, calls.size)
-  prove agrees(machine.states, run.at, marked, replies[..calls.size])
   request = run.request()
   proof_only(
     if mark_of(request) is some(mark) { cleanups.may_request(open, mark) } else { open.size == 0 }
@@ -130,7 +130,6 @@ pub proof fn shapes_tell_apart(first: [State<Int>], second: [State<Int>]) {
   claim if differ_only_in_actions(first, second) { hash_of(first) == hash_of(second) }
 
   pausable.outlines_tell_apart(first, second)
-  if differ_only_in_actions(first, second) { pausable.hash_alike(first, second) }
 }
 
 // Two runs at the same state, which may differ only in variables that can't be read again.

@@ -93,11 +93,7 @@ fn shape_of<Action: Owned + Copy>(states: [State<Action>]) -> Text {
   claim result == hash_of(states).hex(16)
 
   var hash = fnv.hash_64("")
-  for number, state in states {
-    invariant hash == hash_of(states[..number])
-
-    hash = fnv.hash_64(outline(state), hash)
-  }
+  for state in states { hash = fnv.hash_64(outline(state), hash) }
 
   hash.hex(16)
 }

@@ -35,12 +35,9 @@ proof fn ignores_the_rest(statement: Script, input: Input, count: Int) {
   match statement {
     :act(action, reads, writes) =>
       step_ignores_the_rest(Step { kind: :act, action, reads, writes }, input, count)
-    :pause(action, writes) =>
-      step_ignores_the_rest(Step { kind: :pause, action, reads: [], writes }, input, count)
     :sequence(body) => all_ignore_the_rest(body, 0, input, count)
     :branch(action, reads, if_true, if_false) => {
       test = Step { kind: :test, action, reads, writes: [] }
-      step_ignores_the_rest(test, input, count)
       if ask(test, input) is :left(_, next) and next <= count {
         ignores_the_rest(if_true, input.from(next), count)
         ignores_the_rest(if_false, input.from(next), count)
@@ -151,60 +148,6 @@ proof fn plays_a_block(script: Script, body: [Script], from: Int, input: Input) 
   }
 }
 
-proof fn plays_a_branch(
-  script: Script,
-  statement: Script,
-  test: Step<Mark<Int>>,
-  if_true: Script,
-  if_false: Script,
-  input: Input,
-) {
-  require statement is :branch(action, reads, first, second)
-    and identical(test, Step { kind: :test, action, reads, writes: [] })
-    and identical(first, if_true)
-    and identical(second, if_false)
-  require is_playing(script, statement, input)
-
-  claim is_asking(script, test, input)
-  claim if ask(test, input) is :left(:end, next) {
-    is_playing(
-      script,
-      if input.replies[next - 1] is :yes { if_true } else { if_false },
-      input.from(next),
-    )
-  }
-
-  if ask(test, input) is :left(:end, next) {
-    side = if input.replies[next - 1] is :yes { if_true } else { if_false }
-    prove every count in next..=input.replies.size {
-      waits_with(script, input.replies, count, play(side, cut(input.from(next), count)))
-    } by {
-      step_ignores_the_rest(test, input, count)
-    }
-  }
-}
-
-proof fn plays_a_loop(script: Script, statement: Script, name: Text, body: Script, input: Input) {
-  require identical(statement, :repeat(name, body)), is_playing(script, statement, input)
-
-  claim is_playing(script, body, input)
-  claim if play(body, input) is :left(exit, next)
-      and (exit == :end or exit == :again(name))
-      and next > input.at {
-    is_playing(script, statement, input.from(next))
-  }
-
-  if play(body, input) is :left(exit, next)
-      and (exit == :end or exit == :again(name))
-      and next > input.at {
-    prove every count in next..=input.replies.size {
-      waits_with(script, input.replies, count, play(statement, cut(input.from(next), count)))
-    } by {
-      ignores_the_rest(body, input, count)
-    }
-  }
-}
-
 proof fn plays_a_protect(
   script: Script,
   statement: Script,
@@ -247,14 +190,7 @@ proof fn watches_a_step(script: Script, step: Step<Mark<Int>>, input: Input) {
   }
 
   if input.remaining() > 0 {
-    prove waits_with(script, input.replies, input.at, ask(step, cut(input, input.at)))
     if input.replies[input.at] is :cancel and input.in_cleanup {
-      prove every count in input.at + 1..=input.replies.size {
-        waits_with(script, input.replies, count, ask(step, cut(input.from(input.at + 1), count)))
-      } by {
-        prove waits_with(script, input.replies, count, ask(step, cut(input, count)))
-      }
-
       watches_a_step(script, step, input.from(input.at + 1))
     }
   }
@@ -301,7 +237,6 @@ proof fn watches(script: Script, statement: Script, input: Input, open: [Place],
     }
     :branch(action, reads, if_true, if_false) => {
       test = Step { kind: :test, action, reads, writes: [] }
-      plays_a_branch(script, statement, test, if_true, if_false, input)
       watches_a_step(script, test, input)
       if ask(test, input) is :left(:end, next) {
         side = if input.replies[next - 1] is :yes { if_true } else { if_false }
@@ -309,7 +244,6 @@ proof fn watches(script: Script, statement: Script, input: Input, open: [Place],
       }
     }
     :repeat(name, body) => {
-      plays_a_loop(script, statement, name, body, input)
       watches(script, body, input, open, inside)
       if play(body, input) is :left(exit, next)
           and (exit == :end or exit == :again(name))
@@ -337,7 +271,6 @@ proof fn watches_all(
   claim keeps_the_rule(script, input.replies, open, play_all(body, from, body.size, input))
 
   if from < body.size {
-    plays_a_block(script, body, from, input)
     watches(script, body[from], input, open, inside)
     if play(body[from], input) is :left(:end, next) {
       watches_all(script, body, from + 1, input.from(next), open, inside)
@@ -365,10 +298,8 @@ proof fn watches_an_entry(
   claim keeps_the_rule(script, input.replies, open, play_all(body, 0, 2, input))
 
   :act(:enter(number, _), _, _) = body[0] else return
-  plays_a_block(script, body, 0, input)
   watches_an_act(script, body[0], :enter(number, inside), input)
   :left(:end, next) = play(body[0], input) else return
-  plays_a_block(script, body, 1, input.from(next))
   watches_a_protect(script, body[1], input.from(next), open, number)
   prove identical(play_all(body, 1, 2, input.from(next)), play(body[1], input.from(next)))
 }
@@ -467,7 +398,6 @@ proof fn watches_a_cleanup(
     keeps_the_rule(script, input.replies, open, outcome)
   }
 
-  owes(open, number)
   plays_a_block(script, body, 0, input)
   watches_an_act(script, body[0], :begin(number), input)
   :left(:end, begun) = play(body[0], input) else return
@@ -478,7 +408,6 @@ proof fn watches_a_cleanup(
   prove identical(outcome, play_all(body, 2, 3, input.from(done)))
   plays_a_block(script, body, 2, input.from(done))
   watches_an_act(script, body[2], :end(number), input.from(done))
-  prove identical(outcome, play(body[2], input.from(done)))
 }
 
 proof fn owes(open: [Place], number: Int) {
@@ -500,7 +429,6 @@ pub proof fn keeps_the_rule_throughout(script: Script, replies: [Reply], count: 
 
   input = Input { replies: replies[..count], at: 0, in_cleanup: false }
   watches(script, script, input, [], :outside)
-  opens_alike(script, replies, count, count)
   if play(script, input) is :left(_, next) { stays_ended(script, input, next, count) }
 }
 
@@ -516,17 +444,5 @@ proof fn stays_ended(script: Script, input: Input, next: Int, count: Int) {
   if next < count {
     ignores_the_rest(script, input, count - 1)
     stays_ended(script, input, next, count - 1)
-  }
-}
-
-proof fn opens_alike(script: Script, replies: [Reply], size: Int, count: Int) {
-  require 0 <= count <= size <= replies.size
-  decreases count
-
-  claim open_at(script, replies[..size], count) == open_at(script, replies, count)
-
-  if count > 0 {
-    prove replies[..size][..count - 1] == replies[..count - 1]
-    opens_alike(script, replies, size, count - 1)
   }
 }

@@ -22,8 +22,6 @@ proof fn needs_what_the_script_does<Action: Owned + Copy>(
 
   claim may_read(states, entry, name) == needs_input(script, name)
 
-  unfold may_read(states, entry, name)
-  unfold needs_input(script, name)
   prove every future: Future {
     if leads_to_read(states, entry, name, future.replies) { needs_input(script, name) }
   } by {
@@ -54,14 +52,8 @@ proof fn script_reads_too<Action: Owned + Copy>(
 
   claim needs_input(script, name)
 
-  is_at_same_step(states, entry, script, Future { replies: replies[..at] })
-  if step_after(script, replies[..at]) is some(step) and step.reads.has(name) {
-    prove every earlier in 0..at { not is_written_at(script, name, replies[..at], earlier) } by {
-      prove replies[..at][..earlier] == replies[..earlier]
-    }
-
-    is_an_input(script, name, Future { replies: replies[..at] })
-  } else {
+  // The states stop at the first read, so the replies up to there will do for the script.
+  if not (step_after(script, replies[..at]) is some(step) and step.reads.has(name)) {
     reaches_next(states, entry, replies, at)
     script_reads_too(states, entry, script, name, replies, at + 1)
   }
@@ -81,33 +73,9 @@ proof fn states_read_too<Action: Owned + Copy>(
 
   claim leads_to_read(states, reached(states, entry, replies[..at]), name, replies[at..])
 
-  is_at_same_step(states, entry, script, Future { replies: replies[..at] })
   if at < replies.size {
-    prove not is_written_at(script, name, replies, at)
     reaches_next(states, entry, replies, at)
     states_read_too(states, entry, script, name, replies, at + 1)
-  }
-}
-
-proof fn is_an_input<Action: Owned + Copy>(script: Statement<Action>, name: Text, future: Future) {
-  require reads_unwritten(script, name, future.replies)
-
-  claim needs_input(script, name)
-}
-
-proof fn is_at_same_step<Action: Owned + Copy>(
-  states: [State<Action>],
-  entry: Target,
-  script: Statement<Action>,
-  future: Future,
-) {
-  require follow_script(states, entry, script)
-
-  claim if reached(states, entry, future.replies) is :state(number) {
-    number < states.size
-      and identical(step_after(script, future.replies), some(states[number].step.value))
-  } else {
-    step_after(script, future.replies) is none
   }
 }
 

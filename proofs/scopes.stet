@@ -13,8 +13,6 @@ proof fn stays_in_scope(statement: Statement<Int>, allowed: [Exit], exit: Exit) 
       prove every inner in body { not may_exit(inner, exit) } by {
         stays_in_scope(inner, allowed, exit)
       }
-
-      none_may_exit(body, 0, exit)
     }
     :branch(_, _, if_true, if_false) => {
       stays_in_scope(if_true, allowed, exit)
@@ -26,15 +24,6 @@ proof fn stays_in_scope(statement: Statement<Int>, allowed: [Exit], exit: Exit) 
     :protect(body, _) => stays_in_scope(body, allowed, exit)
     else => {}
   }
-}
-
-proof fn none_may_exit(body: [Statement<Int>], from: Int, exit: Exit) {
-  require 0 <= from <= body.size, exit != :end, every inner in body { not may_exit(inner, exit) }
-  decreases body.size - from
-
-  claim not may_exit_all(body, from, body.size, exit)
-
-  if from < body.size { none_may_exit(body, from + 1, exit) }
 }
 
 proof fn cleanups_stay_in_scope(statement: Statement<Int>, allowed: [Exit]) {

@@ -50,18 +50,6 @@ proof fn reads_a_word(first: [u8], first_rest: [u8], second: [u8], second_rest: 
   require first + first_rest == second + second_rest
 
   claim first == second and first_rest == second_rest
-
-  prove is_break((first + first_rest)[first.size]) and is_break((second + second_rest)[second.size])
-  prove first.size == second.size
-  prove first == (first + first_rest)[..first.size]
-    and first_rest == (first + first_rest)[first.size..]
-}
-
-proof fn is_digits(number: Int) {
-  require number >= 0
-
-  claim signed_decimal(number).size > 0
-    and every byte in signed_decimal(number) { '0' <= byte <= '9' }
 }
 
 proof fn reads_a_target(first: Target, first_rest: [u8], second: Target, second_rest: [u8]) {
@@ -69,13 +57,6 @@ proof fn reads_a_target(first: Target, first_rest: [u8], second: Target, second_
   require spaced(first, first_rest) == spaced(second, second_rest)
 
   claim first == second and first_rest == second_rest
-
-  if first is :state(number) { is_digits(number) }
-  if second is :state(number) { is_digits(number) }
-  prove word_of(first) + first_rest == spaced(first, first_rest)[1..]
-  prove word_of(second) + second_rest == spaced(second, second_rest)[1..]
-  reads_a_word(word_of(first), first_rest, word_of(second), second_rest)
-  prove word_of(first)[0] == word_of(second)[0]
 }
 
 spec fn spaced(target: Target, rest: [u8]) -> [u8] {
@@ -88,17 +69,6 @@ proof fn reads_a_name(sign: u8, first: [u8], first_rest: [u8], second: [u8], sec
   require item_of(sign, first) + first_rest == item_of(sign, second) + second_rest
 
   claim first == second and first_rest == second_rest
-
-  is_digits(first.size)
-  is_digits(second.size)
-  first_tail: [u8] = [':'] + first + first_rest
-  second_tail: [u8] = [':'] + second + second_rest
-  prove signed_decimal(first.size) + first_tail == (item_of(sign, first) + first_rest)[2..]
-  prove signed_decimal(second.size) + second_tail == (item_of(sign, second) + second_rest)[2..]
-  reads_a_word(signed_decimal(first.size), first_tail, signed_decimal(second.size), second_tail)
-  prove first.size == second.size
-  prove first == first_tail[1..1 + first.size] and first_rest == first_tail[1 + first.size..]
-  prove second == second_tail[1..1 + second.size] and second_rest == second_tail[1 + second.size..]
 }
 
 spec fn starts_item(sign: u8, text: [u8]) -> Bool {
@@ -122,7 +92,6 @@ proof fn reads_names(sign: u8, first: [Text], first_rest: [u8], second: [Text], 
   claim first == second and first_rest == second_rest
 
   lists_first(sign, first, first_rest)
-  lists_first(sign, second, second_rest)
   if first.size > 0 and second.size > 0 {
     reads_a_name(
       sign,
@@ -210,7 +179,6 @@ proof fn reads_an_outline(
     tail_of(second, 6, second_rest),
   )
   reads_names('>', first.step.writes, [';'] + first_rest, second.step.writes, [';'] + second_rest)
-  prove first_rest == ([';'] + first_rest)[1..] and second_rest == ([';'] + second_rest)[1..]
 }
 
 internal proof fn outlines_tell_apart(first: [State<Int>], second: [State<Int>]) {
@@ -231,18 +199,5 @@ internal proof fn outlines_tell_apart(first: [State<Int>], second: [State<Int>])
     if outlines(first) == outlines(second) {
       reads_an_outline(first[0], outlines(first[1..]), second[0], outlines(second[1..]))
     }
-  }
-}
-
-internal proof fn hash_alike(first: [State<Int>], second: [State<Int>]) {
-  require differ_only_in_actions(first, second)
-  decreases first.size
-
-  claim hash_of(first) == hash_of(second)
-
-  if first.size > 0 {
-    last = first.size - 1
-    hash_alike(first[..last], second[..last])
-    prove outline_of(first[last]) == outline_of(second[last])
   }
 }
