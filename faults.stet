@@ -1,7 +1,7 @@
 // What's wrong with a script that `compile` refuses, for the claims to refer to. These look at the
 // tree alone, and none of this is compiled.
 
-part proofs/scopes, proofs/outcomes
+part proofs/scopes, proofs/outcomes, proofs/sizes
 
 import ./fragments { Exit }
 import ./meaning { Future, Input, Reply, ask, play, play_all, weight }
@@ -128,7 +128,47 @@ pub spec fn step_after<Action: Owned + Copy>(
   }
 }
 
-// This doesn't say how many states a script needs, but only that the caller has set a limit.
+// How many states a statement would need if all of its steps could be reached. A cleanup has a copy
+// for each way out of its block, and one for a cancel.
+pub spec fn most_states<Action: Owned + Copy>(statement: Statement<Action>) -> Int {
+  claim result >= 0
+
+  match statement {
+    :act(_, _, _) | :pause(_, _) => 1
+    :leave(_) | :again(_) | :finish => 0
+    :sequence(body) => body.sum(inner => most_states(inner))
+    :branch(_, _, if_true, if_false) => 1 + most_states(if_true) + most_states(if_false)
+    :repeat(_, body) => most_states(body)
+    :protect(body, cleanup) => most_states(body) + (ways_out(body).size + 1) * most_states(cleanup)
+  }
+}
+
+// The exits that a statement may take, each once.
+pub spec fn ways_out<Action: Owned + Copy>(statement: Statement<Action>) -> [Exit] {
+  without_repeats([Exit.end] + written_exits(statement)).filter(exit => may_exit(statement, exit))
+}
+
+pub spec fn written_exits<Action: Owned + Copy>(statement: Statement<Action>) -> [Exit] {
+  match statement {
+    :act(_, _, _) | :pause(_, _) => []
+    :leave(name) => [:leave(name)]
+    :again(name) => [:again(name)]
+    :finish => [:finish]
+    :sequence(body) => body.flat_map(inner => written_exits(inner))
+    :repeat(_, body) | :protect(body, _) => written_exits(body)
+    :branch(_, _, if_true, if_false) => written_exits(if_true) + written_exits(if_false)
+  }
+}
+
+pub spec fn without_repeats(exits: [Exit]) -> [Exit] {
+  claim every exit in exits { result.has(exit) }
+
+  last = exits.last() else return []
+  earlier = without_repeats(exits[..exits.size - 1])
+  if earlier.has(last) { earlier } else { earlier + [last] }
+}
+
+// The default limit refuses nothing, even a script whose `most_states` is larger still.
 pub spec fn is_over_limit(fault: ScriptError, max_states: Int) -> Bool {
   fault == :too_many_states(max_states) and max_states < Int.max_value()
 }

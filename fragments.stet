@@ -5,6 +5,7 @@
 part proofs/fragments, proofs/exits
 
 import ./faults { has_bad_part, is_empty_loop, is_over_limit, may_exit, may_exit_all, no_replies }
+import ./faults { most_states, ways_out }
 import ./meaning { Input, Outcome, after_cleanup, ask, play, play_all, weight }
 import ./pausable { ScriptError, Statement, Step }
 
@@ -50,7 +51,8 @@ pub fn flatten<Action: Owned + Copy>(
     }
   }
 
-  claim if succeeds { result.nodes.size <= max_states }
+  claim if succeeds { result.nodes.size <= min(max_states, most_states(statement)) }
+  claim if fails :too_many_states(_) { max_states < most_states(statement) }
   claim if succeeds {
     every fault: ScriptError { not has_bad_part(statement, fault) }
   }
@@ -84,7 +86,17 @@ pub fn flatten<Action: Owned + Copy>(
     :again(name) => jump(:again(name))
     :finish => jump(:finish)
     :protect(body, cleanup) => {
-      protected(flatten(body, max_states), flatten(cleanup, max_states), max_states)
+      block = flatten(body, max_states)
+      steps = flatten(cleanup, max_states)
+      spec ways = ways_out(body)
+      prove every exit: Exit {
+        if exit != :cancel and block.has_exit(exit) { ways.has(exit) }
+      } by {
+        faults.is_a_way_out(body, exit)
+      }
+
+      prove (ways.size + 1) * steps.nodes.size <= (ways.size + 1) * most_states(cleanup)
+      protected(block, steps, max_states, proof_only(ways))
     }
   }
 
@@ -126,6 +138,10 @@ fn flatten_all<Action: Owned + Copy>(
     is_over_limit(fault, max_states) or any index in from..to { has_bad_part(body[index], fault) }
   }
 
+  spec most = body[from..to].sum(inner => most_states(inner))
+  claim if succeeds { result.nodes.size <= most }
+  claim if fails :too_many_states(_) { max_states < most }
+
   if from == to { return jump(:end) }
   if to - from == 1 { return flatten(body[from], max_states) }
   middle = from + (to - from) / 2
@@ -163,7 +179,8 @@ fn single<Action: Owned + Copy>(take step: Step<Action>) -> Fragment<Action> {
     asks_first(result.nodes, old step, input)
   }
 
-  claim result.is_tidy() and every exit: Exit { result.has_exit(exit) == (exit == :end) }
+  claim result.is_tidy() and result.nodes.size == 1
+  claim every exit: Exit { result.has_exit(exit) == (exit == :end) }
 
   Fragment { entry: :node(0), nodes: [new_node(step, :exit(:end), :exit(:end))] }
 }
@@ -201,6 +218,8 @@ fn chain<Action: Owned + Copy>(
           or (first.has_exit(:end) and second.has_exit(exit)))
     }
   }
+
+  claim result.nodes.size <= first.nodes.size + second.nodes.size
 
   // Steps that can't be reached get no states.
   exits = first.exits()
@@ -243,6 +262,8 @@ fn fork<Action: Owned + Copy>(
     result.has_exit(exit) == (if_true.has_exit(exit) or if_false.has_exit(exit))
   }
 
+  claim result.nodes.size == 1 + if_true.nodes.size + if_false.nodes.size
+
   early = Placement { offset: 1 }
   late = Placement { offset: 1 + if_true.nodes.size }
   var nodes: List<Node<Action>> = [
@@ -271,7 +292,7 @@ fn looped<Action: Owned + Copy>(name: Text, body: Fragment<Action>) -> Fragment<
   }
 
   proved require body.is_tidy()
-  claim if succeeds { result.is_tidy() }
+  claim if succeeds { result.is_tidy() and result.nodes.size == body.nodes.size }
   claim if succeeds {
     every exit: Exit {
       result.has_exit(exit)
@@ -311,6 +332,7 @@ fn protected<Action: Owned + Copy>(
   body: Fragment<Action>,
   cleanup: Fragment<Action>,
   max_states: Int,
+  ways: ProofOnly<[Exit]>,
 ) -> Fragment<Action> {
   proved require body.is_sound() and cleanup.is_sound()
   claim if succeeds { result.is_sound() }
@@ -336,6 +358,15 @@ fn protected<Action: Owned + Copy>(
     is_over_limit(fault, max_states) or (fault == :exit_from_cleanup and escapes)
   }
 
+  // `ways` has the body's exits, to say how large the result can be.
+  proved require every exit: Exit {
+    if exit != :cancel and body.has_exit(exit) { ways.has(exit) }
+  }
+
+  spec most = body.nodes.size + (ways.size + 1) * cleanup.nodes.size
+  claim if succeeds { result.nodes.size <= most }
+  claim if fails :too_many_states(_) { max_states < most }
+
   // Such an exit would skip the rest of the cleanup, and could undo a cancel.
   if cleanup.exits().any(exit => exit != :end and exit != :cancel) {
     fail ScriptError.exit_from_cleanup
@@ -344,7 +375,9 @@ fn protected<Action: Owned + Copy>(
   // The last copy is for a cancel, which can arrive during the cleanup even if the body has no
   // step.
   var exits = body.exits().filter(exit => exit != :cancel)
+  proof pigeonhole(exits, exit => exit, ways)
   exits.push(:cancel)
+  prove exits.size * cleanup.nodes.size <= (ways.size + 1) * cleanup.nodes.size
   canceled_copy = body.nodes.size + (exits.size - 1) * cleanup.nodes.size
   check_size(canceled_copy + cleanup.nodes.size, max_states)
 
@@ -398,6 +431,7 @@ fn protected<Action: Owned + Copy>(
 // Returns each way that the fragment can be left, once.
 pub fn Fragment.exits(self) -> List<Exit> {
   claim is_listed(@entry, result) and lists_exits(@nodes, result)
+  claim result.all_distinct(exit => exit)
   claim if @is_tidy() {
     every exit in result { exit == :cancel or @has_exit(exit) }
   }

@@ -88,6 +88,7 @@ pub fn compile<Action: Owned + Copy>(
     has_fault(script, old inputs, fault) or is_over_limit(fault, max_states)
   }
 
+  claim if fails :too_many_states(_) { max_states < faults.most_states(script) }
   claim if succeeds {
     result.inputs == old inputs and result.states.size <= max_states
   }
