@@ -95,7 +95,6 @@ pub fn flatten<Action: Owned + Copy>(
         faults.is_a_way_out(body, exit)
       }
 
-      prove (ways.size + 1) * steps.nodes.size <= (ways.size + 1) * most_states(cleanup)
       protected(block, steps, max_states, proof_only(ways))
     }
   }

@@ -406,6 +406,8 @@ proof fn watches_a_cleanup(
   watches(script, body[1], input.from(begun), open + [Place.cleanup(number)], :cleanup(number))
   :left(:end, done) = play(body[1], input.from(begun)) else return
   prove identical(outcome, play_all(body, 2, 3, input.from(done)))
+
+  // The last marker closes the cleanup.
   plays_a_block(script, body, 2, input.from(done))
   watches_an_act(script, body[2], :end(number), input.from(done))
 }

@@ -153,6 +153,8 @@ proof fn reads_an_outline(
     second.next,
     tail_of(second, 2, second_rest),
   )
+
+  // Each link is read from where the one before it ended.
   reads_a_target(
     first.if_false,
     tail_of(first, 3, first_rest),

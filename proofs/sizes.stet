@@ -8,7 +8,6 @@ pub proof fn is_a_way_out<Action: Owned + Copy>(statement: Statement<Action>, ex
   claim ways_out(statement).has(exit)
 
   if exit != :end { is_written(statement, exit) }
-  prove ([Exit.end] + written_exits(statement)).has(exit)
 }
 
 proof fn is_written<Action: Owned + Copy>(statement: Statement<Action>, exit: Exit) {
