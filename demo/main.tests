@@ -1,4 +1,6 @@
+import random
 import system { FakeLog, FakeStdout }
+import ../tests/samples { Script }
 
 fn transcript(lines: [Text], script: Statement<Action> = gatekeeper()) -> List<Text> {
   var stdout = FakeStdout.new()
@@ -21,4 +23,33 @@ test "a visit ends if the player walks away from a cleanup that waits for them" 
   goodbye: Statement<Action> = protect([], cleanup: [act(:say("Goodbye?")), pause(:listen)])
   lines = transcript([], protect([goodbye], cleanup: [act(:say("(The hatch closes.)"))]))
   expect lines.last_items(2) == ["> (walks away)", "(The hatch closes.)"]
+}
+
+// Keeps a sample's loops, exits and cleanups, and has the player answer its pauses and tests.
+fn as_dialogue(script: Script) -> Statement<Action> {
+  listen: Statement<Action> = pause(:listen, writes: ["line"])
+  match script {
+    :act(action, _, _) => act(:say(action))
+    :pause(_, _) => listen
+    :sequence(body) => :sequence(body.map(inner => as_dialogue(inner)))
+    :branch(_, _, if_true, if_false) => :sequence([
+      listen,
+      :branch(:equals("yes"), ["line"], as_dialogue(if_true), as_dialogue(if_false)),
+    ])
+    :repeat(name, body) => :repeat(name, as_dialogue(body))
+    :leave(name) => :leave(name)
+    :again(name) => :again(name)
+    :finish => :finish
+    :protect(body, cleanup) => :protect(as_dialogue(body), as_dialogue(cleanup))
+  }
+}
+
+test "any dialogue ends with its outermost cleanup, wherever the player walks away" (seed: u64) {
+  var rng = random.new(seed)
+  script: Statement<Action> =
+    protect([as_dialogue(samples.script(edit rng))], cleanup: [act(:say("The end."))])
+  answers = List.filled_by(8, _ => Text(if rng.below(2) == 0 { "yes" } else { "no" }))
+  for count in 0..=answers.size {
+    expect transcript(answers[..count], script).last() == "The end."
+  }
 }
