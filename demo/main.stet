@@ -52,7 +52,8 @@ fn drive(take stepper: Run) -> Text? {
   }
 }
 
-// When the player has no more lines, they walk away, which cancels the script.
+// When the player has no more lines, they walk away. No answer will come, so the pause is given up.
+// A cancel would leave a pause in a cleanup still waiting.
 fn visit(machine: Machine<Action>, lines: [Text]) {
   var save = drive(machine.start()), turn = 0
   while save is some(text) {
@@ -63,7 +64,7 @@ fn visit(machine: Machine<Action>, lines: [Text]) {
       run.advance([line])
     } else {
       Console.print("> (walks away)")
-      run.cancel()
+      run.give_up()
     }
 
     turn += 1
