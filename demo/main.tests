@@ -53,3 +53,15 @@ test "any dialogue ends with its outermost cleanup, wherever the player walks aw
     expect transcript(answers[..count], script).last() == "The end."
   }
 }
+
+// What's said by a line whose blanks are filled with these answers.
+fn said(line: Text, answers: [Text]) -> Text {
+  names = List.filled_by(answers.size, index => "answer {index}")
+  var body: List<Statement<Action>> = names.map(name => pause(Action.listen, writes: [name]))
+  body.push(act(:say(line), reads: names))
+  transcript(answers, pausable.sequence(body)).last() else panic("nothing was said")
+}
+
+test "an underscore in an answer isn't taken for a blank" {
+  expect said("_ meets _.", ["ada_l", "Bo"]) == "ada_l meets Bo."
+}
