@@ -65,3 +65,9 @@ fn said(line: Text, answers: [Text]) -> Text {
 test "an underscore in an answer isn't taken for a blank" {
   expect said("_ meets _.", ["ada_l", "Bo"]) == "ada_l meets Bo."
 }
+
+test "each answer is said as it was given, in its own blank" {
+  answers: List<Text> = ["", "_", "__", "a_b", "é"]
+  (first, second, third) = (each(answers), each(answers), each(answers))
+  expect said("_, __!", [first, second, third]) == "{first}, {second}{third}!"
+}
