@@ -32,15 +32,25 @@ fn gatekeeper() -> Statement<Action> {
   ])
 }
 
+// Only the line is searched for blanks, since a value may have a "_" of its own.
+fn filled_in(line: Str, values: [Text]) -> Text {
+  var text = "", rest = line
+  for value in values {
+    (before, after) = rest.cut('_')
+    rest = after else break
+    text.add("{before}{value}")
+  }
+
+  "{text}{rest}"
+}
+
 // Performs steps until the script pauses or ends. Returns the save if it has paused.
 fn drive(take stepper: Run) -> Text? {
   var run = stepper
   loop {
     match run.request() {
       :act(:say(line), values) => {
-        var text = copy line
-        for value in values { text = text.replace_first("_", value) }
-        Console.print(text)
+        Console.print(filled_in(line, values))
         run.advance()
       }
       :test(:equals(expected), [value]) => run.decide(value == expected)
