@@ -16,7 +16,7 @@ pub spec fn has_fault<Action: Owned + Copy>(
     :no_such_loop(name) => may_exit(script, :leave(name)) or may_exit(script, :again(name))
     :empty_loop(_) | :exit_from_cleanup => has_bad_part(script, fault)
     :unset_variable(name) => needs_input(script, name) and not inputs.has(name)
-    :too_many_states(_) => false
+    :too_many_states(_) | :too_deep(_) => false
   }
 }
 
@@ -125,6 +125,20 @@ pub spec fn step_after<Action: Owned + Copy>(
     step
   } else {
     none
+  }
+}
+
+// The most statements that are each inside the one before.
+pub spec fn depth_of<Action: Owned + Copy>(statement: Statement<Action>) -> Int {
+  claim result >= 1
+
+  match statement {
+    :act(_, _, _) | :pause(_, _) | :leave(_) | :again(_) | :finish => 1
+    :sequence(body) => 1 + (body.map(inner => depth_of(inner)).max() else 0)
+    :repeat(_, body) => 1 + depth_of(body)
+    :branch(_, _, first, second) | :protect(first, second) => {
+      1 + max(depth_of(first), depth_of(second))
+    }
   }
 }
 

@@ -52,6 +52,7 @@ pub type ScriptError =
   | exit_from_cleanup
   | unset_variable(name: Text)
   | too_many_states(max_states: Int)
+  | too_deep(max_depth: Int)
 
 ScriptError is Shown {
   fn text(self) -> Text {
@@ -61,16 +62,19 @@ ScriptError is Shown {
       :exit_from_cleanup => "an exit leads out of a cleanup, which has to run to its end"
       :unset_variable(name) => "the variable \"{name}\" may be read before it's written"
       :too_many_states(limit) => "the script has more states than max_states, which is {limit}"
+      :too_deep(limit) => "the script is nested deeper than max_depth, which is {limit}"
     }
   }
 }
 
 // `inputs` names the variables that have a value when the script starts. Set `max_states` for a
 // script from outside, since cleanups that are nested inside cleanups multiply the states.
+// `max_depth` limits how deep the tree is, so that compiling it doesn't overflow the stack.
 pub fn compile<Action: Owned + Copy>(
   script: Statement<Action>,
   take inputs: List<Text> = [],
   max_states: Int = Int.max_value(),
+  max_depth: Int = 10_000,
 ) -> Machine<Action> fails ScriptError {
   // Whatever the caller replies, the states are at the same step as the script, or the same end.
   claim if succeeds {
@@ -85,9 +89,12 @@ pub fn compile<Action: Owned + Copy>(
   }
 
   claim if fails ScriptError(fault) {
-    has_fault(script, old inputs, fault) or is_over_limit(fault, max_states)
+    has_fault(script, old inputs, fault)
+      or is_over_limit(fault, max_states)
+      or fault == :too_deep(max_depth)
   }
 
+  claim (fails :too_deep(_)) == (faults.depth_of(script) > max_depth)
   claim if fails :too_many_states(_) { max_states < faults.most_states(script) }
   claim if succeeds {
     result.inputs == old inputs and result.states.size <= max_states

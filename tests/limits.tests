@@ -3,8 +3,52 @@
 import pausable { act }
 import ./samples { Script }
 
+// Each place where a statement can hold another.
+type Slot = first | last | unreachable | if_true | if_false | round | block | cleanup
+
+// Puts a script one level down. If the statement around it holds two, `other` is the other.
+fn nest(take inner: Script, slot: Slot, take other: Script) -> Script {
+  match slot {
+    :first => :sequence([inner, other])
+    :last => :sequence([other, inner])
+    :unreachable => :sequence([other, :finish, inner])
+    :if_true => :branch("test", [], inner, other)
+    :if_false => :branch("test", [], other, inner)
+    :round => :repeat("loop", inner)
+    :block => :protect(inner, other)
+    :cleanup => :protect(other, inner)
+  }
+}
+
+fn nested(slot: Slot, depth: Size) -> Script {
+  var script: Script = act("work")
+  for _ in 1..depth { script = nest(script, slot, :sequence([])) }
+  script
+}
+
 test "a script that's too deep for the stack is refused" {
   var script: Script = act("work")
   for _ in 0..200_000 { script = pausable.repeat("loop", [script]) }
-  expect pausable.compile(script, max_states: 10) fails _
+  expect pausable.compile(script, max_states: 10) fails :too_deep(10_000)
+}
+
+test "it's refused wherever the nesting is" {
+  expect pausable.compile(nested(each(Slot.all), 200_000)) fails :too_deep(10_000)
+}
+
+test "a script may be exactly max_depth deep" {
+  script = nested(each(Slot.all), 5)
+  _ = pausable.compile(script, max_depth: 5)
+  expect pausable.compile(script, max_depth: 4) fails :too_deep(4)
+}
+
+test "a script of the default depth fits on the stack" {
+  var script: Script = act("work")
+  for _ in 1..10_000 {
+    var body: List<Script> = List.filled(31, Script.sequence([]))
+    body.push(script)
+    script = :sequence(body)
+  }
+
+  expect pausable.compile(script).states.size == 1
 }

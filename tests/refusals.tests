@@ -116,6 +116,7 @@ fn verdict(script: Script, inputs: [Text]) -> Text {
       :exit_from_cleanup => "exit from cleanup"
       :unset_variable(_) => "unset variable"
       :too_many_states(_) => "too many states"
+      :too_deep(_) => "too deep"
     }
   }
 
