@@ -130,16 +130,27 @@ pub spec fn step_after<Action: Owned + Copy>(
 
 // The most statements that are each inside the one before.
 pub spec fn depth_of<Action: Owned + Copy>(statement: Statement<Action>) -> Int {
+  decreases (weight(statement), 0)
+
   claim result >= 1
 
   match statement {
     :act(_, _, _) | :pause(_, _) | :leave(_) | :again(_) | :finish => 1
-    :sequence(body) => 1 + (body.map(inner => depth_of(inner)).max() else 0)
+    :sequence(body) => 1 + deepest(body, 0)
     :repeat(_, body) => 1 + depth_of(body)
     :branch(_, _, first, second) | :protect(first, second) => {
       1 + max(depth_of(first), depth_of(second))
     }
   }
+}
+
+pub spec fn deepest<Action: Owned + Copy>(body: [Statement<Action>], from: Int) -> Int {
+  require 0 <= from <= body.size
+  decreases (body.sum(statement => weight(statement)), 1 + body.size - from)
+
+  claim result >= 0
+
+  if from == body.size { 0 } else { max(depth_of(body[from]), deepest(body, from + 1)) }
 }
 
 // How many states a statement would need if all of its steps could be reached. A cleanup has a copy

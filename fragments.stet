@@ -64,7 +64,7 @@ pub fn flatten<Action: Owned + Copy>(
   fragment: Fragment<Action> = match statement {
     :act(action, reads, writes) => single(Step { kind: :act, action, reads, writes })
     :pause(action, writes) => single(Step { kind: :pause, action, reads: [], writes })
-    // allow(deep-input): it only goes as deep as the tree that the caller built.
+    // allow(deep-input): `compile` has refused a tree that's deeper than `max_depth`.
     :sequence(body) => flatten_all(body, 0, body.size, max_states)
     :branch(action, reads, if_true, if_false) => {
       test = Step { kind: :test, action, reads, writes: [] }

@@ -141,3 +141,26 @@ pub fn protect<Action: Owned + Copy>(
 
   :protect(:sequence(body), :sequence(cleanup))
 }
+
+// Whether a tree has at most this many levels. It looks no deeper than that.
+fn Statement.is_within(self, levels: Int) -> Bool {
+  claim result == (faults.depth_of(self) <= levels)
+
+  if levels < 1 { return false }
+  match self {
+    :act(_, _, _) | :pause(_, _) | :leave(_) | :again(_) | :finish => true
+    :sequence(body) => {
+      for index, inner in body {
+        invariant (faults.deepest(body, 0) < levels) == (faults.deepest(body, index) < levels)
+
+        if not inner.is_within(levels - 1) { return false }
+      }
+
+      true
+    }
+    :repeat(_, body) => body.is_within(levels - 1)
+    :branch(_, _, first, second) | :protect(first, second) => {
+      first.is_within(levels - 1) and second.is_within(levels - 1)
+    }
+  }
+}
