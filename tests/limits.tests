@@ -1,6 +1,7 @@
 // Scripts that are built to exhaust the stack or the memory, as one from outside might be.
 
 import pausable { act }
+import tasks
 import ./samples { Script }
 
 // Each place where a statement can hold another.
@@ -51,4 +52,24 @@ test "a script of the default depth fits on the stack" {
   }
 
   expect pausable.compile(script).states.size == 1
+}
+
+// Has 4,095 states, from 11 cleanups that are each inside the last.
+fn many_states() -> Script {
+  var script: Script = act("work")
+  for _ in 0..11 { script = :protect(act("work"), script) }
+  script
+}
+
+// 5,000 states take about 1 MB.
+fn compile_in_20_mb(script: Script) {
+  tasks.isolated(limits: tasks.Limits { memory: 20 << 20 }, () => {
+    _ = pausable.compile(script, max_states: 5_000)
+  })
+}
+
+test "max_states stops a chain of large branches before they fill the memory" {
+  var script: Script = act("last")
+  for _ in 0..300 { script = :branch("test", [], many_states(), script) }
+  expect compile_in_20_mb(script) fails :too_many_states(5_000)
 }
