@@ -1,6 +1,6 @@
 // Scripts that are built to exhaust the stack or the memory, as one from outside might be.
 
-import pausable { act }
+import pausable { ScriptError, act }
 import tasks
 import ./samples { Script }
 
@@ -72,4 +72,16 @@ test "max_states stops a chain of large branches before they fill the memory" {
   var script: Script = act("last")
   for _ in 0..300 { script = :branch("test", [], many_states(), script) }
   expect compile_in_20_mb(script) fails :too_many_states(5_000)
+}
+
+// The large parts may be anywhere, and anything may be between them.
+test "max_states limits the states of all the parts together" {
+  (slot, between) = (each(Slot.all), each(Slot.all))
+  var script: Script = act("last")
+  for _ in 0..100 {
+    script = nest(nest(script, slot, many_states()), between, :sequence([]))
+  }
+
+  // Other tests judge the verdict. This one fails if the memory runs out first.
+  compile_in_20_mb(script) catch ScriptError(_) {}
 }
