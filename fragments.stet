@@ -32,10 +32,14 @@ data Placement { offset: Size, routes: List<Route> = [], canceled_copy: Size? = 
 
 data Route { exit: Exit, to: Link }
 
+// `held` counts the nodes of the fragments that are waiting to be joined to this one. They count
+// toward `max_states` too, or each level of the tree could hold that many.
 pub fn flatten<Action: Owned + Copy>(
   statement: Statement<Action>,
+  held: Size,
   max_states: Int,
 ) -> Fragment<Action> {
+  proved require held <= max(max_states, 0)
   decreases (weight(statement), 0)
 
   claim terminates
@@ -51,8 +55,11 @@ pub fn flatten<Action: Owned + Copy>(
     }
   }
 
-  claim if succeeds { result.nodes.size <= min(max_states, most_states(statement)) }
-  claim if fails :too_many_states(_) { max_states < most_states(statement) }
+  claim if succeeds {
+    result.nodes.size <= min(max_states - held, most_states(statement))
+  }
+
+  claim if fails :too_many_states(_) { max_states < held + most_states(statement) }
   claim if succeeds {
     every fault: ScriptError { not has_bad_part(statement, fault) }
   }
@@ -65,13 +72,14 @@ pub fn flatten<Action: Owned + Copy>(
     :act(action, reads, writes) => single(Step { kind: :act, action, reads, writes })
     :pause(action, writes) => single(Step { kind: :pause, action, reads: [], writes })
     // allow(deep-input): `compile` has refused a tree that's deeper than `max_depth`.
-    :sequence(body) => flatten_all(body, 0, body.size, max_states)
+    :sequence(body) => flatten_all(body, 0, body.size, held, max_states)
     :branch(action, reads, if_true, if_false) => {
       test = Step { kind: :test, action, reads, writes: [] }
-      fork(test, flatten(if_true, max_states), flatten(if_false, max_states))
+      first = flatten(if_true, held, max_states)
+      fork(test, first, flatten(if_false, held + first.nodes.size, max_states))
     }
     :repeat(name, body) => {
-      round = flatten(body, max_states)
+      round = flatten(body, held, max_states)
       prove is_empty_loop(name, body)
         == (round.entry == :exit(:end) or round.entry == :exit(:again(name)))
 
@@ -86,8 +94,8 @@ pub fn flatten<Action: Owned + Copy>(
     :again(name) => jump(:again(name))
     :finish => jump(:finish)
     :protect(body, cleanup) => {
-      block = flatten(body, max_states)
-      steps = flatten(cleanup, max_states)
+      block = flatten(body, held, max_states)
+      steps = flatten(cleanup, held + block.nodes.size, max_states)
       spec ways = ways_out(body)
       prove every exit: Exit {
         if exit != :cancel and block.has_exit(exit) { ways.has(exit) }
@@ -99,7 +107,7 @@ pub fn flatten<Action: Owned + Copy>(
     }
   }
 
-  check_size(fragment.nodes.size, max_states)
+  check_size(held + fragment.nodes.size, max_states)
   fragment
 }
 
@@ -108,9 +116,11 @@ fn flatten_all<Action: Owned + Copy>(
   body: [Statement<Action>],
   from: Size,
   to: Size,
+  held: Size,
   max_states: Int,
 ) -> Fragment<Action> {
   require from <= to <= body.size
+  proved require held <= max(max_states, 0)
   decreases (body.sum(statement => weight(statement)), to - from)
 
   claim if succeeds { result.is_sound() }
@@ -138,14 +148,14 @@ fn flatten_all<Action: Owned + Copy>(
   }
 
   spec most = body[from..to].sum(inner => most_states(inner))
-  claim if succeeds { result.nodes.size <= most }
-  claim if fails :too_many_states(_) { max_states < most }
+  claim if succeeds { result.nodes.size <= min(max(max_states, 0) - held, most) }
+  claim if fails :too_many_states(_) { max_states < held + most }
 
   if from == to { return jump(:end) }
-  if to - from == 1 { return flatten(body[from], max_states) }
+  if to - from == 1 { return flatten(body[from], held, max_states) }
   middle = from + (to - from) / 2
-  fragment =
-    chain(flatten_all(body, from, middle, max_states), flatten_all(body, middle, to, max_states))
+  first = flatten_all(body, from, middle, held, max_states)
+  fragment = chain(first, flatten_all(body, middle, to, held + first.nodes.size, max_states))
   prove every input: Input {
     identical(fragment.run(input), play_all(body, from, to, input))
   } by {
@@ -160,7 +170,7 @@ fn flatten_all<Action: Owned + Copy>(
     exits_by_halves(body, from, middle, to, exit)
   }
 
-  check_size(fragment.nodes.size, max_states)
+  check_size(held + fragment.nodes.size, max_states)
   fragment
 }
 

@@ -103,7 +103,7 @@ pub fn compile<Action: Owned + Copy>(
   claim if succeeds { result.shape == hash_of(result.states).hex(16) }
 
   if not script.is_within(max_depth) { fail :too_deep(max_depth) }
-  whole = fragments.flatten(script, max_states)
+  whole = fragments.flatten(script, 0, max_states)
   entry = target_of(whole.entry)
   var states = whole.nodes.map(node => state_of(node))
   prove every future: Future {

@@ -82,6 +82,8 @@ test "max_states limits the states of all the parts together" {
     script = nest(nest(script, slot, many_states()), between, :sequence([]))
   }
 
-  // Other tests judge the verdict. This one fails if the memory runs out first.
-  compile_in_20_mb(script) catch ScriptError(_) {}
+  // A few of these compile, since most of their parts can't be reached.
+  compile_in_20_mb(script) catch ScriptError(error) {
+    expect error is :too_many_states(5_000) | :exit_from_cleanup
+  }
 }
