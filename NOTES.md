@@ -6,6 +6,10 @@ SPEC.md leaves these open. Each has the answer that the package gives today.
   on?** No. The step is in both, and the rest of both is dropped, as when an exception leaves nested
   `finally` blocks. Going on would let the outer one read what the inner one never wrote, so some
   scripts that compile today would be refused. A step that must run anyway needs its own `protect`.
+- **Does the package have to withstand a script that's built to be costly?** Only in part. It limits
+  states and depth, and the README has the caller limit time and memory. Each pause lists the names
+  that it saves, so 65,538 states and 500 variables take 2.8 GB. To close that, `compile` would need
+  a limit on those lists, or `State.saves` would have to be worked out at each save instead.
 - **How fine is a state?** There is one for each action, test and pause, so that the caller can
   cancel anywhere. Only the states that are pauses can be saved.
 - **May a cleanup pause, and what if it's canceled there?** It may, since a protocol's goodbye often

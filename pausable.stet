@@ -68,7 +68,8 @@ ScriptError is Shown {
 }
 
 // `inputs` names the variables that have a value when the script starts. Set `max_states` for a
-// script from outside, since cleanups that are nested inside cleanups multiply the states.
+// script from outside, since cleanups that are nested inside cleanups multiply the states. It
+// doesn't limit variables, so such a script needs the README's limits on time and memory too.
 // `max_depth` limits how deep the tree is, so that compiling it doesn't overflow the stack.
 pub fn compile<Action: Owned + Copy>(
   script: Statement<Action>,

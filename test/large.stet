@@ -1,5 +1,6 @@
 // Compiles and runs scripts that are far longer, deeper and wider than hand-written ones.
 
+import tasks
 import ../pausable { Statement, Stepper, act, branch, pause, protect }
 
 type Script = Statement<Int>
@@ -56,8 +57,29 @@ fn wide_script(width: Size) {
   }
 }
 
+// The README's advice for a script from outside.
+fn compile_with_limits(script: Script) -> pausable.Machine<Int> {
+  limits = tasks.Limits { cpu: :total(10s), memory: 256 << 20 }
+  tasks.isolated(limits: limits, () => pausable.compile(script, max_states: 100_000))
+}
+
+// With 15 levels it's within max_states, but 65,535 pauses would each list 500 names.
+fn script_with_many_saves(levels: Size) -> Script {
+  names = List.filled_by(500, n => "v{n}")
+  var script: Script = pause(0)
+  for _ in 0..levels { script = protect([pause(0)], cleanup: [script]) }
+  pausable.sequence([act(0, writes: names), protect([script], cleanup: [act(0, reads: names)])])
+}
+
+fn outside_scripts() {
+  check(compile_with_limits(script_with_many_saves(2)).states.size == 10, "a small one compiles")
+  _ = compile_with_limits(script_with_many_saves(15)) catch tasks.StopReport(_) { return }
+  panic("expected that the large one is stopped")
+}
+
 fn main() {
   long_script(100_000)
   deep_script(1_000)
   wide_script(1_000)
+  outside_scripts()
 }
