@@ -208,3 +208,20 @@ test "a pause saves just the variables that a later step may read" (seed: u64) {
     })
   }
 }
+
+// Each step has an action of its own. A cleanup may have a copy that no replies lead to, so this
+// looks at steps and not at states.
+test "some replies lead to each step that has a state" (seed: u64) {
+  var rng = random.new(seed)
+  machine = pausable.compile(samples.script(edit rng), samples.variables)
+  var pending: List<pausable.Target> = [machine.entry], seen = Set<Size>(), actions = Set<Text>()
+  while pending.pop() is some(target) {
+    :state(number) = target else continue
+    if not seen.add(number) { continue }
+    state = machine.states[number]
+    actions.add(state.step.action)
+    pending.append([state.next, state.if_false, state.on_cancel, state.on_give_up])
+  }
+
+  for state in machine.states.value { expect actions.has(state.step.action) }
+}
