@@ -87,3 +87,11 @@ test "max_states limits the states of all the parts together" {
     expect error is :too_many_states(5_000) | :exit_from_cleanup
   }
 }
+
+test "max_states stops a large cleanup before it's copied for each of many exits" {
+  names = List.filled_by(300, n => "loop {n}")
+  exits: List<Script> = names.map(name => pausable.branch("test", if_true: [:leave(name)]))
+  var script: Script = pausable.protect(exits, cleanup: [many_states()])
+  for name in names { script = :repeat(name, script) }
+  expect compile_in_20_mb(script) fails :too_many_states(5_000)
+}
