@@ -6,6 +6,19 @@ SPEC.md leaves these open. Each has the answer that the package gives today.
   on?** No. The step is in both, and the rest of both is dropped, as when an exception leaves nested
   `finally` blocks. Going on would let the outer one read what the inner one never wrote, so some
   scripts that compile today would be refused. A step that must run anyway needs its own `protect`.
+- **Should a save be refused by another script that differs only in its actions?** It isn't, so that
+  rewording keeps saves. A save of "ask for a PIN, then eject the card" is restored by "take an order,
+  then refund", and a cancel then refunds. The alternative is a name for the script, given to `compile`
+  and hashed into its shape.
+- **Does a save have to withstand someone who edits it?** It doesn't, since it isn't signed. They can
+  choose other values, or another pause, such as the one after a password is checked. Ruling that out
+  would take a key from the caller, who can also sign the encoded save themselves.
+- **Should a cleanup that can never end be refused?** It isn't. If it's a loop with no way out, a cancel
+  never takes effect, and the cleanups around it wait until one of its steps is given up. `compile`
+  could refuse it, as it does an exit out of a cleanup.
+- **Is a run that's dropped or copied the caller's business?** Yes. A dropped one runs no cleanups, and
+  each copy runs its own. A Stepper that can't be copied or dropped before it ends would rule both
+  out, though a save could still be restored twice.
 - **Does the package have to withstand a script that's built to be costly?** Only in part. It limits
   states and depth, and the README has the caller limit time and memory. Each pause lists the names
   that it saves, so 65,538 states and 500 variables take 2.8 GB. To close that, `compile` would need
@@ -36,8 +49,9 @@ SPEC.md leaves these open. Each has the answer that the package gives today.
 - A script that's canceled during its last cleanup ends as `:canceled`, and so does one that gives up
   a step. Canceling or giving up a script that has ended does nothing.
 - Steps that can't be reached get no states, and their variables and loop names aren't checked. An
-  empty loop, too many states, or a cleanup that would reach an exit out of it is refused even there.
-- If a script has several faults, the error names one of them.
+  empty loop, too many states, too much depth, or a cleanup that would reach an exit out of it is
+  refused even there.
+- If a script has several faults, the error names one of them. If it's too deep, it names that.
 - A save can be restored any number of times, and each is a run of its own, with its own cleanups.
 - A save is refused if its state isn't a pause, or if it has more or fewer variables than that pause
-  keeps. It isn't signed, so someone who can edit it can choose another pause or other values.
+  keeps.
