@@ -401,7 +401,6 @@ proof fn watches_a_cleanup(
   plays_a_block(script, body, 0, input)
   watches_an_act(script, body[0], :begin(number), input)
   :left(:end, begun) = play(body[0], input) else return
-  prove identical(outcome, play_all(body, 1, 3, input.from(begun)))
   plays_a_block(script, body, 1, input.from(begun))
   watches(script, body[1], input.from(begun), open + [Place.cleanup(number)], :cleanup(number))
   :left(:end, done) = play(body[1], input.from(begun)) else return

@@ -36,21 +36,7 @@ spec fn item_of(sign: u8, name: [u8]) -> [u8] {
 
 spec fn is_break(byte: u8) -> Bool { byte == ' ' or byte == ':' or byte == ';' }
 
-spec fn is_word(text: [u8]) -> Bool {
-  every byte in text { not is_break(byte) }
-}
-
 spec fn starts_with_break(text: [u8]) -> Bool { text.size > 0 and is_break(text[0]) }
-
-proof fn reads_a_word(first: [u8], first_rest: [u8], second: [u8], second_rest: [u8]) {
-  require is_word(first),
-    is_word(second),
-    starts_with_break(first_rest),
-    starts_with_break(second_rest)
-  require first + first_rest == second + second_rest
-
-  claim first == second and first_rest == second_rest
-}
 
 proof fn reads_a_target(first: Target, first_rest: [u8], second: Target, second_rest: [u8]) {
   require starts_with_break(first_rest), starts_with_break(second_rest)
@@ -141,12 +127,6 @@ proof fn reads_an_outline(
 
   splits_an_outline(first, first_rest)
   splits_an_outline(second, second_rest)
-  reads_a_word(
-    first.step.kind.name.bytes,
-    tail_of(first, 1, first_rest),
-    second.step.kind.name.bytes,
-    tail_of(second, 1, second_rest),
-  )
   reads_a_target(
     first.next,
     tail_of(first, 2, first_rest),
