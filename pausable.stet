@@ -32,6 +32,7 @@ pub data State<Action: Owned + Copy> {
 
 // A compiled script. A state's number is its position in `states`.
 pub type Machine<Action: Owned + Copy> {
+  pub readonly name: Text?,
   pub readonly inputs: List<Text>,
   pub readonly entry: Target,
   pub readonly states: Frozen<List<State<Action>>>,
@@ -70,12 +71,14 @@ ScriptError is Shown {
 // `inputs` names the variables that have a value when the script starts. Set `max_states` for a
 // script from outside, since cleanups that are nested inside cleanups multiply the states. It
 // doesn't limit variables, so such a script needs the README's limits on time and memory too.
-// `max_depth` limits how deep the tree is, so that compiling it doesn't overflow the stack.
+// `max_depth` limits how deep the tree is, so that compiling it doesn't overflow the stack. A
+// `name` goes into each save, so that no other script restores it.
 pub fn compile<Action: Owned + Copy>(
   script: Statement<Action>,
   take inputs: List<Text> = [],
   max_states: Int = Int.max_value(),
   max_depth: Int = 10_000,
+  take name: Text? = none,
 ) -> Machine<Action> fails ScriptError {
   // Whatever the caller replies, the states are at the same step as the script, or the same end.
   claim if succeeds {
@@ -98,7 +101,7 @@ pub fn compile<Action: Owned + Copy>(
   claim (fails :too_deep(_)) == (faults.depth_of(script) > max_depth)
   claim if fails :too_many_states(_) { max_states < faults.most_states(script) }
   claim if succeeds {
-    result.inputs == old inputs and result.states.size <= max_states
+    result.name == old name and result.inputs == old inputs and result.states.size <= max_states
   }
 
   claim if succeeds { result.shape == hash_of(result.states).hex(16) }
@@ -117,22 +120,26 @@ pub fn compile<Action: Owned + Copy>(
     })
   }
 
-  prove every name: Text { may_read(states, entry, name) == needs_input(script, name) } by {
-    needs_what_the_script_does(states, entry, script, name)
+  prove every variable: Text {
+    may_read(states, entry, variable) == needs_input(script, variable)
+  } by {
+    needs_what_the_script_does(states, entry, script, variable)
   }
 
   needs = liveness.find_needs(states, entry)
-  for name in needs.at_entry {
-    if not inputs.has(name) { fail :unset_variable(name) }
+  for variable in needs.at_entry {
+    if not inputs.has(variable) { fail :unset_variable(variable) }
   }
 
   spec bare = states
   for number in 0..states.size { states[number].saves = needs.at_pauses[number] }
 
   prove every from: Target {
-    every name: Text { may_read(states, from, name) == may_read(bare, from, name) }
+    every variable: Text {
+      may_read(states, from, variable) == may_read(bare, from, variable)
+    }
   } by {
-    reads_alike(states, bare, whole.nodes, from, name)
+    reads_alike(states, bare, whole.nodes, from, variable)
   }
 
   prove every replies: List<Reply> {
@@ -145,7 +152,7 @@ pub fn compile<Action: Owned + Copy>(
     })
   }
 
-  Machine { inputs, entry, shape: shape_of(states), states: Frozen.of(states) }
+  Machine { name, inputs, entry, shape: shape_of(states), states: Frozen.of(states) }
 }
 
 fn state_of<Action: Owned + Copy>(node: Node<Action>) -> State<Action> {

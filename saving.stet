@@ -6,14 +6,24 @@ import bytes { Bytes }
 import fnv
 import json { Json }
 
-// A paused script. `shape` is its machine's, and `variables` has just the state's `saves`.
-pub data Saved<Value: Owned + Copy> { shape: Text, state: Size, variables: Map<Text, Value> }
+// A paused script. `shape` and `name` are its machine's, and `variables` has just the state's
+// `saves`.
+pub data Saved<Value: Owned + Copy> {
+  shape: Text,
+  state: Size,
+  variables: Map<Text, Value>,
+  name: Text? = none,
+}
 
 pub Saved<Value: Json> is Json
 pub Saved<Value: Bytes<For>> is Bytes
 
 // Why a save doesn't fit a machine.
-pub type RestoreError = different_script | not_a_pause(state: Size) | wrong_variables
+pub type RestoreError =
+  | different_script
+  | not_a_pause(state: Size)
+  | wrong_variables
+  | different_name
 
 RestoreError is Shown {
   fn text(self) -> Text {
@@ -21,6 +31,7 @@ RestoreError is Shown {
       :different_script => "the save is from a different script"
       :not_a_pause(state) => "the save is at state {state}, which isn't a pause"
       :wrong_variables => "the save doesn't have the variables that its pause keeps"
+      :different_name => "the save has a name that the script doesn't"
     }
   }
 }
@@ -28,7 +39,10 @@ RestoreError is Shown {
 // Returns all that's needed to carry on later. The run has to be at a pause.
 pub fn Stepper.save(self) -> Saved<Value> fails StepError {
   claim succeeds == (@step() is some(step) and step.kind is :pause)
-  claim if succeeds { result.shape == @shape and @at == :state(result.state) }
+  claim if succeeds {
+    result.name == @name and result.shape == @shape and @at == :state(result.state)
+  }
+
   claim if succeeds { result.variables.size <= @states[result.state].saves.size }
   claim if succeeds {
     every name: Text {
@@ -45,7 +59,7 @@ pub fn Stepper.save(self) -> Saved<Value> fails StepError {
 
   var variables = Map<Text, Value>()
   for name in state.saves { variables[name] = @value_of(name) }
-  Saved { shape: @shape, state: number, variables }
+  Saved { shape: @shape, state: number, variables, name: @name }
 }
 
 // Returns a run that's waiting at the pause where it was saved.
@@ -54,7 +68,8 @@ pub fn Machine.restore<Action: Owned + Copy, Value: Owned + Copy>(
   take saved: Saved<Value>,
 ) -> Stepper<Action, Value> fails RestoreError {
   claim succeeds == @fits(old saved)
-  claim (fails :different_script) == ((old saved).shape != @shape)
+  claim (fails :different_name) == not @answers_to((old saved).name)
+  claim (fails :different_script) == (@answers_to((old saved).name) and (old saved).shape != @shape)
   claim if succeeds {
     result.is_run_of(self) and result.at == :state((old saved).state)
   }
@@ -65,6 +80,7 @@ pub fn Machine.restore<Action: Owned + Copy, Value: Owned + Copy>(
     }
   }
 
+  if saved.name is not none and saved.name != @name { fail :different_name }
   if saved.shape != @shape { fail :different_script }
   state = @states.get(saved.state) else fail :not_a_pause(saved.state)
   if state.step.kind is not :pause { fail :not_a_pause(saved.state) }
@@ -74,15 +90,25 @@ pub fn Machine.restore<Action: Owned + Copy, Value: Owned + Copy>(
     fail :wrong_variables
   }
 
-  Stepper { states: @states, shape: @shape, at: :state(saved.state), variables: saved.variables }
+  Stepper {
+    name: @name,
+    states: @states,
+    shape: @shape,
+    at: :state(saved.state),
+    variables: saved.variables,
+  }
 }
+
+// A save with no name may have been made before its script had one.
+pub spec fn Machine.answers_to(self, name: Text?) -> Bool { name is none or name == @name }
 
 pub spec fn Machine.fits<Action: Owned + Copy, Value: Owned + Copy>(
   self,
   saved: Saved<Value>,
 ) -> Bool {
   state = @states.get(saved.state) else return false
-  saved.shape == @shape
+  @answers_to(saved.name)
+    and saved.shape == @shape
     and state.step.kind is :pause
     and every name: Text { saved.variables.has(name) == state.saves.has(name) }
 }

@@ -34,6 +34,7 @@ StepError is Shown {
 
 // One run of a script. It shares its machine's states, so it's cheap to have many.
 pub type Stepper<Action: Owned + Copy, Value: Owned + Copy> {
+  pub readonly name: Text?,
   pub readonly states: Frozen<List<State<Action>>>,
   pub readonly shape: Text,
   pub readonly at: Target,
@@ -59,7 +60,7 @@ pub fn Machine.start<Action: Owned + Copy, Value: Owned + Copy>(
 
   var variables = Map<Text, Value>()
   assign(edit variables, @inputs, inputs)
-  Stepper { states: @states, shape: @shape, at: @entry, variables }
+  Stepper { name: @name, states: @states, shape: @shape, at: @entry, variables }
 }
 
 // Says what the script needs next. Asking again gives the same answer, until the caller replies.
@@ -163,7 +164,7 @@ fn assign<Value: Owned + Copy>(edit variables: Map<Text, Value>, names: [Text], 
 // The claims above are written in terms of these definitions, which are never compiled.
 
 pub spec fn Stepper.is_run_of(self, machine: Machine<Action>) -> Bool {
-  identical(@states, machine.states) and @shape == machine.shape
+  identical(@states, machine.states) and @shape == machine.shape and @name == machine.name
 }
 
 pub spec fn Stepper.step(self) -> Step<Action>? {
@@ -193,6 +194,7 @@ internal spec fn Stepper.follows(
   state = earlier.states.get(number) else return false
   identical(@states, earlier.states)
     and @shape == earlier.shape
+    and @name == earlier.name
     and @at == after(state, reply)
     and every name: Text {
       identical(@value(name), assigned(name, state.step.writes, values, earlier.value(name)))

@@ -5,8 +5,8 @@ import ./samples { Script }
 
 type Run = Stepper<Text, Int>
 
-fn shop(prompt: Str = "ask", extra: Str = "count") -> Machine<Text> {
-  pausable.compile(pausable.sequence([
+fn shop(prompt: Str = "ask", extra: Str = "count", name: Text? = none) -> Machine<Text> {
+  script: Script = pausable.sequence([
     act("open", writes: ["till", "price", "spare"]),
     protect(
       [
@@ -16,11 +16,13 @@ fn shop(prompt: Str = "ask", extra: Str = "count") -> Machine<Text> {
       ],
       cleanup: [pause("receipt"), act("close", reads: ["till"])],
     ),
-  ]))
+  ])
+
+  pausable.compile(script, name: name)
 }
 
-fn waiting_for_an_order() -> Run {
-  var run: Run = shop().start()
+fn waiting_for_an_order(name: Text? = none) -> Run {
+  var run: Run = shop(name: name).start()
   run.advance([1, 2, 3])
   run.advance()
   run
@@ -65,6 +67,22 @@ test "a save outlives a change of wording, but not a change of shape" {
   saved = waiting_for_an_order().save()
   expect shop(prompt: "ask nicely").restore(saved).request() == :pause("order")
   expect shop(extra: "weight").restore(saved) fails :different_script
+}
+
+test "a named script's save is only restored under that name" {
+  name: Text = each("shop", "")
+  saved = json.decode<Saved<Int>>(json.encode(waiting_for_an_order(name).save()))
+  expect shop(name: name).restore(saved).save() == saved
+  expect shop(extra: "weight", name: name).restore(saved) fails :different_script
+
+  other: Text? = each(none, "Shop", "shop ")
+  expect shop(name: other).restore(saved) fails :different_name
+  expect shop(extra: "weight", name: other).restore(saved) fails :different_name
+}
+
+test "a save with no name is restored once its script has one, and then gets it" {
+  saved = json.decode<Saved<Int>>(saved_text)
+  expect shop(name: "shop").restore(saved).save() == Saved { ..saved, name: "shop" }
 }
 
 test "a damaged save is refused" {
