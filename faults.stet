@@ -10,13 +10,55 @@ import ./pausable { ScriptError, Statement, Step }
 pub spec fn has_fault<Action: Owned + Copy>(
   script: Statement<Action>,
   inputs: [Text],
+  script_name: Text?,
   fault: ScriptError,
 ) -> Bool {
   match fault {
     :no_such_loop(name) => may_exit(script, :leave(name)) or may_exit(script, :again(name))
     :empty_loop(_) | :exit_from_cleanup => has_bad_part(script, fault)
     :unset_variable(name) => needs_input(script, name) and not inputs.has(name)
+    :label_without_name(label) => script_name is none and times_written(script, label) > 0
+    :duplicate_label(label) => times_written(script, label) > 1
+    :in_unlabeled_block(label) => is_in_unlabeled_block(script, label, false)
     :too_many_states(_) | :too_deep(_) => false
+  }
+}
+
+// How many pauses and blocks have this label, counting those that can't be reached.
+pub spec fn times_written<Action: Owned + Copy>(statement: Statement<Action>, label: Text) -> Int {
+  claim result >= 0
+
+  match statement {
+    :act(_, _, _) | :leave(_) | :again(_) | :finish => 0
+    :pause(_, _, own) => if own == label { 1 } else { 0 }
+    :sequence(body) => body.sum(inner => times_written(inner, label))
+    :branch(_, _, if_true, if_false) =>
+      times_written(if_true, label) + times_written(if_false, label)
+    :repeat(_, body) => times_written(body, label)
+    :protect(body, cleanup, own) => (if own == label { 1 } else { 0 })
+      + times_written(body, label)
+      + times_written(cleanup, label)
+  }
+}
+
+// Whether a pause with this label is inside an unlabeled block or its cleanup. `is_inside` says
+// that the whole statement is.
+pub spec fn is_in_unlabeled_block<Action: Owned + Copy>(
+  statement: Statement<Action>,
+  label: Text,
+  is_inside: Bool,
+) -> Bool {
+  decreases weight(statement)
+
+  match statement {
+    :act(_, _, _) | :leave(_) | :again(_) | :finish => false
+    :pause(_, _, own) => is_inside and own == label
+    :sequence(body) => any inner in body { is_in_unlabeled_block(inner, label, is_inside) }
+    :branch(_, _, if_true, if_false) => is_in_unlabeled_block(if_true, label, is_inside)
+      or is_in_unlabeled_block(if_false, label, is_inside)
+    :repeat(_, body) => is_in_unlabeled_block(body, label, is_inside)
+    :protect(body, cleanup, own) => is_in_unlabeled_block(body, label, is_inside or own is none)
+      or is_in_unlabeled_block(cleanup, label, is_inside or own is none)
   }
 }
 
@@ -25,7 +67,7 @@ pub spec fn may_exit<Action: Owned + Copy>(statement: Statement<Action>, exit: E
   decreases (weight(statement), 0)
 
   match statement {
-    :act(_, _, _) | :pause(_, _) => exit == :end
+    :act(_, _, _) | :pause(_, _, _) => exit == :end
     :sequence(body) => may_exit_all(body, 0, body.size, exit)
     :branch(_, _, if_true, if_false) => may_exit(if_true, exit) or may_exit(if_false, exit)
     :repeat(name, body) => if exit == :end {
@@ -36,7 +78,7 @@ pub spec fn may_exit<Action: Owned + Copy>(statement: Statement<Action>, exit: E
     :leave(name) => exit == :leave(name)
     :again(name) => exit == :again(name)
     :finish => exit == :finish
-    :protect(body, cleanup) => may_exit(body, exit) and may_exit(cleanup, :end)
+    :protect(body, cleanup, _) => may_exit(body, exit) and may_exit(cleanup, :end)
   }
 }
 
@@ -75,13 +117,13 @@ pub spec fn has_bad_part<Action: Owned + Copy>(
   claim if result { fault is :empty_loop(_) | :exit_from_cleanup }
 
   match statement {
-    :act(_, _, _) | :pause(_, _) | :leave(_) | :again(_) | :finish => false
+    :act(_, _, _) | :pause(_, _, _) | :leave(_) | :again(_) | :finish => false
     :sequence(body) => any inner in body { has_bad_part(inner, fault) }
     :branch(_, _, if_true, if_false) =>
       has_bad_part(if_true, fault) or has_bad_part(if_false, fault)
     :repeat(name, body) =>
       has_bad_part(body, fault) or (fault == :empty_loop(name) and is_empty_loop(name, body))
-    :protect(body, cleanup) => has_bad_part(body, fault)
+    :protect(body, cleanup, _) => has_bad_part(body, fault)
       or has_bad_part(cleanup, fault)
       or (fault == :exit_from_cleanup and may_escape(cleanup))
   }
@@ -135,10 +177,10 @@ pub spec fn depth_of<Action: Owned + Copy>(statement: Statement<Action>) -> Int 
   claim result >= 1
 
   match statement {
-    :act(_, _, _) | :pause(_, _) | :leave(_) | :again(_) | :finish => 1
+    :act(_, _, _) | :pause(_, _, _) | :leave(_) | :again(_) | :finish => 1
     :sequence(body) => 1 + deepest(body, 0)
     :repeat(_, body) => 1 + depth_of(body)
-    :branch(_, _, first, second) | :protect(first, second) => {
+    :branch(_, _, first, second) | :protect(first, second, _) => {
       1 + max(depth_of(first), depth_of(second))
     }
   }
@@ -159,12 +201,13 @@ pub spec fn most_states<Action: Owned + Copy>(statement: Statement<Action>) -> I
   claim result >= 0
 
   match statement {
-    :act(_, _, _) | :pause(_, _) => 1
+    :act(_, _, _) | :pause(_, _, _) => 1
     :leave(_) | :again(_) | :finish => 0
     :sequence(body) => body.sum(inner => most_states(inner))
     :branch(_, _, if_true, if_false) => 1 + most_states(if_true) + most_states(if_false)
     :repeat(_, body) => most_states(body)
-    :protect(body, cleanup) => most_states(body) + (ways_out(body).size + 1) * most_states(cleanup)
+    :protect(body, cleanup, _) =>
+      most_states(body) + (ways_out(body).size + 1) * most_states(cleanup)
   }
 }
 
@@ -175,12 +218,12 @@ pub spec fn ways_out<Action: Owned + Copy>(statement: Statement<Action>) -> [Exi
 
 pub spec fn written_exits<Action: Owned + Copy>(statement: Statement<Action>) -> [Exit] {
   match statement {
-    :act(_, _, _) | :pause(_, _) => []
+    :act(_, _, _) | :pause(_, _, _) => []
     :leave(name) => [:leave(name)]
     :again(name) => [:again(name)]
     :finish => [:finish]
     :sequence(body) => body.flat_map(inner => written_exits(inner))
-    :repeat(_, body) | :protect(body, _) => written_exits(body)
+    :repeat(_, body) | :protect(body, _, _) => written_exits(body)
     :branch(_, _, if_true, if_false) => written_exits(if_true) + written_exits(if_false)
   }
 }
@@ -206,7 +249,7 @@ pub spec fn is_well_scoped<Action: Owned + Copy>(
   decreases weight(statement)
 
   match statement {
-    :act(_, _, _) | :pause(_, _) => true
+    :act(_, _, _) | :pause(_, _, _) => true
     :sequence(body) => every inner in body { is_well_scoped(inner, allowed) }
     :branch(_, _, if_true, if_false) =>
       is_well_scoped(if_true, allowed) and is_well_scoped(if_false, allowed)
@@ -214,17 +257,22 @@ pub spec fn is_well_scoped<Action: Owned + Copy>(
     :leave(name) => allowed.has(:leave(name))
     :again(name) => allowed.has(:again(name))
     :finish => allowed.has(:finish)
-    :protect(body, cleanup) => is_well_scoped(body, allowed) and is_well_scoped(cleanup, [])
+    :protect(body, cleanup, _) => is_well_scoped(body, allowed) and is_well_scoped(cleanup, [])
   }
 }
 
 // A script that keeps that rule is never refused for an exit. This would catch a `may_exit` that
 // saw too many.
-pub proof fn scoped_exits_are_no_fault(script: Statement<Int>, inputs: [Text], name: Text) {
+pub proof fn scoped_exits_are_no_fault(
+  script: Statement<Int>,
+  inputs: [Text],
+  script_name: Text?,
+  name: Text,
+) {
   require is_well_scoped(script, [:finish])
 
-  claim not has_fault(script, inputs, :no_such_loop(name))
-  claim not has_fault(script, inputs, :exit_from_cleanup)
+  claim not has_fault(script, inputs, script_name, :no_such_loop(name))
+  claim not has_fault(script, inputs, script_name, :exit_from_cleanup)
 
   // Either kind of exit could name a loop that isn't there.
   stays_in_scope(script, [:finish], :leave(name))

@@ -70,7 +70,7 @@ pub fn flatten<Action: Owned + Copy>(
 
   fragment: Fragment<Action> = match statement {
     :act(action, reads, writes) => single(Step { kind: :act, action, reads, writes })
-    :pause(action, writes) => single(Step { kind: :pause, action, reads: [], writes })
+    :pause(action, writes, label) => single(Step { kind: :pause, action, reads: [], writes, label })
     // allow(deep-input): `compile` has refused a tree that's deeper than `max_depth`.
     :sequence(body) => flatten_all(body, 0, body.size, held, max_states)
     :branch(action, reads, if_true, if_false) => {
@@ -93,7 +93,7 @@ pub fn flatten<Action: Owned + Copy>(
     :leave(name) => jump(:leave(name))
     :again(name) => jump(:again(name))
     :finish => jump(:finish)
-    :protect(body, cleanup) => {
+    :protect(body, cleanup, _) => {
       block = flatten(body, held, max_states)
       steps = flatten(cleanup, held + block.nodes.size, max_states)
       spec ways = ways_out(body)

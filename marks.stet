@@ -32,7 +32,7 @@ fn mark<Action: Owned + Copy>(
 
   match statement {
     :act(action, reads, writes) => :act(:work(action, inside), reads, writes)
-    :pause(action, writes) => :pause(:work(action, inside), writes)
+    :pause(action, writes, label) => :pause(:work(action, inside), writes, label)
     :sequence(body) => {
       var parts = List<Statement<Mark<Action>>>()
       for inner in body { parts.push(mark(inner, inside, edit count)) }
@@ -50,18 +50,18 @@ fn mark<Action: Owned + Copy>(
     :leave(name) => :leave(name)
     :again(name) => :again(name)
     :finish => :finish
-    :protect(body, cleanup) => {
+    :protect(body, cleanup, label) => {
       count += 1
       number = count
       block = mark(body, :block(number), edit count)
       steps = mark(cleanup, :cleanup(number), edit count)
       :sequence([
         :act(:enter(number, inside), [], []),
-        :protect(block, :sequence([
-          :act(:begin(number), [], []),
-          steps,
-          :act(:end(number), [], []),
-        ])),
+        :protect(
+          block,
+          :sequence([:act(:begin(number), [], []), steps, :act(:end(number), [], [])]),
+          label,
+        ),
       ])
     }
   }
@@ -75,10 +75,10 @@ pub spec fn is_marked<Action: Owned + Copy>(
   decreases weight(statement)
 
   match statement {
-    :act(action, _, _) | :pause(action, _) => is_work(action, inside)
+    :act(action, _, _) | :pause(action, _, _) => is_work(action, inside)
     :sequence([
       :act(:enter(number, place), _, _),
-      :protect(block, :sequence([:act(:begin(begun), _, _), steps, :act(:end(ended), _, _)])),
+      :protect(block, :sequence([:act(:begin(begun), _, _), steps, :act(:end(ended), _, _)]), _),
     ]) => {
       place == inside
         and begun == number
@@ -91,7 +91,7 @@ pub spec fn is_marked<Action: Owned + Copy>(
       is_work(test, inside) and is_marked(if_true, inside) and is_marked(if_false, inside)
     :repeat(_, body) => is_marked(body, inside)
     :leave(_) | :again(_) | :finish => true
-    :protect(_, _) => false
+    :protect(_, _, _) => false
   }
 }
 

@@ -93,7 +93,13 @@ test "each entered cleanup runs exactly once and to its end, innermost first" (s
 // Most of these have a block or a cleanup that's empty, or that starts with an exit.
 test "so do the cleanups of every small script" {
   var rng = random.new(1), compiled = 0
-  leaves: List<Script> = [:pause("wait", []), :sequence([]), :leave("x"), :again("x"), :finish]
+  leaves: List<Script> = [
+    :pause("wait", [], none),
+    :sequence([]),
+    :leave("x"),
+    :again("x"),
+    :finish,
+  ]
   for script in samples.all_scripts(leaves, 6) {
     _ = pausable.compile(script) catch _ { continue }
     compiled += 1

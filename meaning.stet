@@ -44,7 +44,8 @@ pub spec fn play<Action: Owned + Copy>(
 
   match statement {
     :act(action, reads, writes) => ask(Step { kind: :act, action, reads, writes }, input)
-    :pause(action, writes) => ask(Step { kind: :pause, action, reads: [], writes }, input)
+    :pause(action, writes, label) =>
+      ask(Step { kind: :pause, action, reads: [], writes, label }, input)
     :branch(action, reads, if_true, if_false) => {
       outcome = ask(Step { kind: :test, action, reads, writes: [] }, input)
       :left(:end, next) = outcome else return outcome
@@ -61,7 +62,7 @@ pub spec fn play<Action: Owned + Copy>(
     :leave(name) => :left(:leave(name), input.at)
     :again(name) => :left(:again(name), input.at)
     :finish => :left(:finish, input.at)
-    :protect(body, cleanup) => {
+    :protect(body, cleanup, _) => {
       outcome = play(body, input)
       :left(exit, next) = outcome else return outcome
       after_cleanup(exit, play(cleanup, input.for_cleanup(next)), input.from(next))
@@ -118,10 +119,10 @@ pub spec fn weight<Action: Owned + Copy>(statement: Statement<Action>) -> Int {
   claim result >= 1
 
   match statement {
-    :act(_, _, _) | :pause(_, _) | :leave(_) | :again(_) | :finish => 1
+    :act(_, _, _) | :pause(_, _, _) | :leave(_) | :again(_) | :finish => 1
     :sequence(body) => 1 + body.sum(inner => weight(inner))
     :repeat(_, body) => 1 + weight(body)
-    :branch(_, _, first, second) | :protect(first, second) => 1 + weight(first) + weight(second)
+    :branch(_, _, first, second) | :protect(first, second, _) => 1 + weight(first) + weight(second)
   }
 }
 

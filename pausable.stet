@@ -10,6 +10,7 @@ import ./faults {
   has_fault, is_over_limit, is_written_at, needs_input, reads_unwritten, step_after,
 }
 import ./fragments { Link, Node }
+import ./labels { Labels }
 import ./liveness
 import ./meaning { Future, Input, Reply, after, agrees, is_closed, is_target, leads_to_read }
 import ./meaning { may_read, overwrites, play, reached, saves_are_exact, shows }
@@ -54,6 +55,9 @@ pub type ScriptError =
   | unset_variable(name: Text)
   | too_many_states(max_states: Int)
   | too_deep(max_depth: Int)
+  | label_without_name(label: Text)
+  | duplicate_label(label: Text)
+  | in_unlabeled_block(label: Text)
 
 ScriptError is Shown {
   fn text(self) -> Text {
@@ -64,6 +68,9 @@ ScriptError is Shown {
       :unset_variable(name) => "the variable \"{name}\" may be read before it's written"
       :too_many_states(limit) => "the script has more states than max_states, which is {limit}"
       :too_deep(limit) => "the script is nested deeper than max_depth, which is {limit}"
+      :label_without_name(label) => "the script has the label \"{label}\", so it needs a name"
+      :duplicate_label(label) => "the label \"{label}\" is written twice"
+      :in_unlabeled_block(label) => "the pause \"{label}\" is inside a block that has no label"
     }
   }
 }
@@ -72,7 +79,8 @@ ScriptError is Shown {
 // script from outside, since cleanups that are nested inside cleanups multiply the states. It
 // doesn't limit variables, so such a script needs the README's limits on time and memory too.
 // `max_depth` limits how deep the tree is, so that compiling it doesn't overflow the stack. A
-// `name` goes into each save, so that no other script restores it.
+// `name` goes into each save, so that no other script restores it. A script that has labels needs
+// one.
 pub fn compile<Action: Owned + Copy>(
   script: Statement<Action>,
   take inputs: List<Text> = [],
@@ -89,11 +97,11 @@ pub fn compile<Action: Owned + Copy>(
 
   // A script that has no fault is compiled, unless it's too large, and an error names a real fault.
   claim if succeeds {
-    every fault: ScriptError { not has_fault(script, old inputs, fault) }
+    every fault: ScriptError { not has_fault(script, old inputs, old name, fault) }
   }
 
   claim if fails ScriptError(fault) {
-    has_fault(script, old inputs, fault)
+    has_fault(script, old inputs, old name, fault)
       or is_over_limit(fault, max_states)
       or fault == :too_deep(max_depth)
   }
@@ -107,6 +115,7 @@ pub fn compile<Action: Owned + Copy>(
   claim if succeeds { result.shape == hash_of(result.states).hex(16) }
 
   if not script.is_within(max_depth) { fail :too_deep(max_depth) }
+  _ = Labels.of(script, name is not none)
   whole = fragments.flatten(script, 0, max_states)
   entry = target_of(whole.entry)
   var states = whole.nodes.map(node => state_of(node))

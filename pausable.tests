@@ -155,6 +155,7 @@ test "an error says what's wrong" {
   expect "{ScriptError.unset_variable("name")}"
     == `the variable "name" may be read before it's written`
   expect "{ScriptError.too_deep(9)}" == "the script is nested deeper than max_depth, which is 9"
+  expect "{ScriptError.duplicate_label("pay")}" == `the label "pay" is written twice`
   expect "{StepError.wrong_value_count(1, 2)}" == "the script needs 1 value here, but was given 2"
   expect "{RestoreError.not_a_pause(3)}" == "the save is at state 3, which isn't a pause"
 }

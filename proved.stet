@@ -108,7 +108,7 @@ pub fn cleanups_run_once(
   }
 
   // The rule depends on this refusal, since an exit from a cleanup would skip the rest of it.
-  prove not faults.has_fault(marked, names, :exit_from_cleanup)
+  prove not faults.has_fault(marked, names, none, :exit_from_cleanup)
   proof cleanups.keeps_the_rule_throughout(marked, replies, calls.size)
   request = run.request()
   proof_only(

@@ -4,14 +4,14 @@ part of pausable
 
 pub type Statement<Action: Owned + Copy> =
   | act(action: Action, reads: List<Text>, writes: List<Text>)
-  | pause(action: Action, writes: List<Text>)
+  | pause(action: Action, writes: List<Text>, label: Text?)
   | sequence(List<Statement<Action>>)
   | branch(test: Action, reads: List<Text>, if_true: Statement<Action>, if_false: Statement<Action>)
   | repeat(name: Text, body: Statement<Action>)
   | leave(name: Text)
   | again(name: Text)
   | finish
-  | protect(body: Statement<Action>, cleanup: Statement<Action>)
+  | protect(body: Statement<Action>, cleanup: Statement<Action>, label: Text?)
 
 pub type Kind = act | test | pause
 
@@ -21,7 +21,10 @@ pub data Step<Action: Owned + Copy> {
   action: Action,
   reads: List<Text>,
   writes: List<Text>,
-} where (kind is not :test or writes.is_empty()) and (kind is not :pause or reads.is_empty())
+  label: Text? = none,
+}
+  where (kind is not :test or writes.is_empty())
+    and (if kind is :pause { reads.is_empty() } else { label is none })
 
 // Has the caller perform an action, which is given the values of `reads` and returns those of
 // `writes`.
@@ -40,19 +43,22 @@ pub fn act<Action: Owned + Copy>(
   :act(action, reads, writes)
 }
 
-// Waits until the caller has the values of `writes`. The action says what it's waiting for.
+// Waits until the caller has the values of `writes`. The action says what it's waiting for. With a
+// `label`, a save that's made here can be restored after the script is edited.
 pub fn pause<Action: Owned + Copy>(
   take action: Action,
   take writes: List<Text> = [],
+  take label: Text? = none,
 ) -> Statement<Action> {
   claim plays_as_step(result, Step {
     kind: :pause,
     action: old action,
     reads: [],
     writes: old writes,
+    label: old label,
   })
 
-  :pause(action, writes)
+  :pause(action, writes, label)
 }
 
 pub fn sequence<Action: Owned + Copy>(take body: List<Statement<Action>>) -> Statement<Action> {
@@ -130,16 +136,17 @@ pub fn finish<Action: Owned + Copy>() -> Statement<Action> {
 }
 
 // Runs a block, and then its cleanup however the block is left, as `try` and `finally` do. The
-// cleanup may pause, but no exit may lead out of it.
+// cleanup may pause, but no exit may lead out of it. It needs a `label` if a pause in it has one.
 pub fn protect<Action: Owned + Copy>(
   take body: List<Statement<Action>>,
   take cleanup: List<Statement<Action>>,
+  take label: Text? = none,
 ) -> Statement<Action> {
   claim every input: Input {
     identical(play(result, input), play_finally(old body, old cleanup, input))
   }
 
-  :protect(:sequence(body), :sequence(cleanup))
+  :protect(:sequence(body), :sequence(cleanup), label)
 }
 
 // Whether a tree has at most this many levels. It looks no deeper than that.
@@ -148,7 +155,7 @@ fn Statement.is_within(self, levels: Int) -> Bool {
 
   if levels < 1 { return false }
   match self {
-    :act(_, _, _) | :pause(_, _) | :leave(_) | :again(_) | :finish => true
+    :act(_, _, _) | :pause(_, _, _) | :leave(_) | :again(_) | :finish => true
     :sequence(body) => {
       for index, inner in body {
         invariant (faults.deepest(body, 0) < levels) == (faults.deepest(body, index) < levels)
@@ -159,7 +166,7 @@ fn Statement.is_within(self, levels: Int) -> Bool {
       true
     }
     :repeat(_, body) => body.is_within(levels - 1)
-    :branch(_, _, first, second) | :protect(first, second) => {
+    :branch(_, _, first, second) | :protect(first, second, _) => {
       first.is_within(levels - 1) and second.is_within(levels - 1)
     }
   }

@@ -30,7 +30,7 @@ fn as_dialogue(script: Script) -> Statement<Action> {
   listen: Statement<Action> = pause(:listen, writes: ["line"])
   match script {
     :act(action, _, _) => act(:say(action))
-    :pause(_, _) => listen
+    :pause(_, _, _) => listen
     :sequence(body) => :sequence(body.map(inner => as_dialogue(inner)))
     :branch(_, _, if_true, if_false) => :sequence([
       listen,
@@ -40,7 +40,7 @@ fn as_dialogue(script: Script) -> Statement<Action> {
     :leave(name) => :leave(name)
     :again(name) => :again(name)
     :finish => :finish
-    :protect(body, cleanup) => :protect(as_dialogue(body), as_dialogue(cleanup))
+    :protect(body, cleanup, _) => :protect(as_dialogue(body), as_dialogue(cleanup), none)
   }
 }
 

@@ -49,7 +49,7 @@ proof fn ignores_the_rest(statement: Script, input: Input, count: Int) {
         ignores_the_rest(statement, input.from(next), count)
       }
     }
-    :protect(body, cleanup) => {
+    :protect(body, cleanup, _) => {
       ignores_the_rest(body, input, count)
       if play(body, input) is :left(_, next) and next <= count {
         ignores_the_rest(cleanup, input.for_cleanup(next), count)
@@ -155,7 +155,10 @@ proof fn plays_a_protect(
   cleanup: Script,
   input: Input,
 ) {
-  require identical(statement, :protect(body, cleanup)), is_playing(script, statement, input)
+  require statement is :protect(block, steps, _)
+    and identical(block, body)
+    and identical(steps, cleanup)
+  require is_playing(script, statement, input)
 
   claim is_playing(script, body, input)
   claim if play(body, input) is :left(_, next) {
@@ -228,8 +231,8 @@ proof fn watches(script: Script, statement: Script, input: Input, open: [Place],
   match statement {
     :act(action, reads, writes) =>
       watches_a_step(script, Step { kind: :act, action, reads, writes }, input)
-    :pause(action, writes) =>
-      watches_a_step(script, Step { kind: :pause, action, reads: [], writes }, input)
+    :pause(action, writes, label) =>
+      watches_a_step(script, Step { kind: :pause, action, reads: [], writes, label }, input)
     :sequence(body) => if every inner in body { is_marked(inner, inside) } {
       watches_all(script, body, 0, input, open, inside)
     } else {
@@ -305,7 +308,7 @@ proof fn watches_an_entry(
 }
 
 spec fn is_marked_protect(statement: Script, number: Int) -> Bool {
-  statement is :protect(block, :sequence(cleanup))
+  statement is :protect(block, :sequence(cleanup), _)
     and is_marked(block, :block(number))
     and is_marked_cleanup(cleanup, number)
 }
@@ -357,7 +360,7 @@ proof fn watches_a_protect(
 
   claim keeps_the_rule(script, input.replies, open, play(statement, input))
 
-  :protect(block, cleanup) = statement else return
+  :protect(block, cleanup, _) = statement else return
   :sequence(steps) = cleanup else return
   plays_a_protect(script, statement, block, cleanup, input)
   owes(open, number)

@@ -27,7 +27,7 @@ pub proof fn exits_as_it_may<Action: Owned + Copy>(statement: Statement<Action>,
         exits_as_it_may(statement, input.from(next))
       }
     }
-    :protect(body, cleanup) => {
+    :protect(body, cleanup, _) => {
       exits_as_it_may(body, input)
       if play(body, input) is :left(_, next) { exits_as_it_may(cleanup, input.for_cleanup(next)) }
     }

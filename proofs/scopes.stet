@@ -21,7 +21,7 @@ proof fn stays_in_scope(statement: Statement<Int>, allowed: [Exit], exit: Exit) 
     :repeat(name, body) => if exit != :leave(name) and exit != :again(name) {
       stays_in_scope(body, allowed + [:leave(name), :again(name)], exit)
     }
-    :protect(body, _) => stays_in_scope(body, allowed, exit)
+    :protect(body, _, _) => stays_in_scope(body, allowed, exit)
     else => {}
   }
 }
@@ -43,7 +43,7 @@ proof fn cleanups_stay_in_scope(statement: Statement<Int>, allowed: [Exit]) {
       cleanups_stay_in_scope(if_false, allowed)
     }
     :repeat(name, body) => cleanups_stay_in_scope(body, allowed + [:leave(name), :again(name)])
-    :protect(body, cleanup) => {
+    :protect(body, cleanup, _) => {
       cleanups_stay_in_scope(body, allowed)
       cleanups_stay_in_scope(cleanup, [])
       prove every exit: Exit {

@@ -32,7 +32,7 @@ proof fn is_written<Action: Owned + Copy>(statement: Statement<Action>, exit: Ex
       is_written(if_true, exit)
       is_written(if_false, exit)
     }
-    :repeat(_, body) | :protect(body, _) => is_written(body, exit)
+    :repeat(_, body) | :protect(body, _, _) => is_written(body, exit)
     else => {}
   }
 }

@@ -16,8 +16,8 @@ fn nest(take inner: Script, slot: Slot, take other: Script) -> Script {
     :if_true => :branch("test", [], inner, other)
     :if_false => :branch("test", [], other, inner)
     :round => :repeat("loop", inner)
-    :block => :protect(inner, other)
-    :cleanup => :protect(other, inner)
+    :block => :protect(inner, other, none)
+    :cleanup => :protect(other, inner, none)
   }
 }
 
@@ -57,7 +57,7 @@ test "a script of the default depth fits on the stack" {
 // Has 4,095 states, from 11 cleanups that are each inside the last.
 fn many_states() -> Script {
   var script: Script = act("work")
-  for _ in 0..11 { script = :protect(act("work"), script) }
+  for _ in 0..11 { script = :protect(act("work"), script, none) }
   script
 }
 

@@ -36,7 +36,7 @@ fn interpret(script: Script, replies: [Reply]) -> List<Text> {
 fn Interpreter.run(edit self, script: Script) -> Signal {
   match script {
     :act(action, reads, writes) => signal_of(@ask(action, reads, writes))
-    :pause(action, writes) => signal_of(@ask(action, [], writes))
+    :pause(action, writes, _) => signal_of(@ask(action, [], writes))
     :branch(test, reads, if_true, if_false) => match @ask(test, reads, []) {
       some(:yes) => @run(if_true)
       some(:no) => @run(if_false)
@@ -58,7 +58,7 @@ fn Interpreter.run(edit self, script: Script) -> Signal {
     :leave(name) => :leave(name)
     :again(name) => :again(name)
     :finish => :finish
-    :protect(body, cleanup) => {
+    :protect(body, cleanup, _) => {
       signal = @run(body)
       if signal == :out_of_replies { return signal }
       @open_cleanups += 1

@@ -28,7 +28,7 @@ fn Checker.follow(edit self, script: Script, start: Path) -> List<Path> {
   var paths = List<Path>()
   match script {
     :act(action, reads, writes) => paths = @take_step(action, reads, writes, start)
-    :pause(action, writes) => paths = @take_step(action, [], writes, start)
+    :pause(action, writes, _) => paths = @take_step(action, [], writes, start)
     :branch(test, reads, if_true, if_false) => {
       asked = @take_step(test, reads, [], start)
       paths = @carry_on(asked, if_true) + @carry_on(asked, if_false)
@@ -48,7 +48,7 @@ fn Checker.follow(edit self, script: Script, start: Path) -> List<Path> {
     :leave(name) => paths = [Path { ..start, way: :leave(name) }]
     :again(name) => paths = [Path { ..start, way: :again(name) }]
     :finish => paths = [Path { ..start, way: :finish }]
-    :protect(body, cleanup) => for path in @follow(body, start) {
+    :protect(body, cleanup, _) => for path in @follow(body, start) {
       for after in @follow(cleanup, Path { ..path, way: :end }) {
         paths.push(if after.way == :end { Path { ..after, way: path.way } } else { after })
       }
@@ -92,7 +92,7 @@ fn Checker.check_parts(edit self, script: Script) {
     }
   }
 
-  if script is :protect(_, cleanup)
+  if script is :protect(_, cleanup, _)
       and paths_alone(cleanup).any(path => path.way is not :end | :cancel) {
     @faults.push(:exit_from_cleanup)
   }
@@ -117,6 +117,7 @@ fn verdict(script: Script, inputs: [Text]) -> Text {
       :unset_variable(_) => "unset variable"
       :too_many_states(_) => "too many states"
       :too_deep(_) => "too deep"
+      :label_without_name(_) | :duplicate_label(_) | :in_unlabeled_block(_) => "bad label"
     }
   }
 
@@ -142,7 +143,7 @@ test "a script is refused just when it has a fault, and the error names one" (se
 test "every small script gets the right verdict" {
   leaves: List<Script> = [
     :act("read", ["a"], []),
-    :pause("write", ["a"]),
+    :pause("write", ["a"], none),
     :sequence([]),
     :leave("x"),
     :again("x"),
@@ -156,9 +157,9 @@ test "every small script gets the right verdict" {
 // The most states that a script could need, if all of its steps could be reached.
 fn most_states(script: Script) -> Int {
   match script {
-    :act(_, _, _) | :pause(_, _) => 1
+    :act(_, _, _) | :pause(_, _, _) => 1
     :branch(_, _, if_true, if_false) => 1 + most_states(if_true) + most_states(if_false)
-    :protect(body, cleanup) => {
+    :protect(body, cleanup, _) => {
       ways = Set.of(paths_alone(body).map(path => path.way) + [Way.cancel])
       most_states(body) + ways.size * most_states(cleanup)
     }

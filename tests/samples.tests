@@ -56,7 +56,7 @@ fn Writer.statement(edit self, scope: Scope) -> Script {
   number = @count
   match @rng.below(if scope.depth <= 0 { 2 } else { 7 }) {
     0 => :act("act {number}", @names(), @names())
-    1 => :pause("pause {number}", @names())
+    1 => :pause("pause {number}", @names(), none)
     2 | 3 => pausable.branch("test {number}", @names(), @block(scope), @block(scope))
     4 => {
       name = ["x", "y", "z"][@rng.below(3)]
@@ -66,7 +66,7 @@ fn Writer.statement(edit self, scope: Scope) -> Script {
 
       // The step in front keeps the loop from being refused as empty.
       first: Script = if @rng.below(2) == 0 {
-        :pause("pause {number}", [])
+        :pause("pause {number}", [], none)
       } else {
         pausable.branch("test {number}", if_false: [:leave(name)])
       }
@@ -102,7 +102,7 @@ pub fn all_scripts(leaves: [Script], size: Int) -> List<Script> {
         for second in by_size[total - 1 - first_size] {
           scripts.push(:sequence([first, second]))
           scripts.push(:branch("test", [], first, second))
-          scripts.push(:protect(first, second))
+          scripts.push(:protect(first, second, none))
         }
       }
     }
@@ -116,9 +116,39 @@ pub fn all_scripts(leaves: [Script], size: Int) -> List<Script> {
 // The statements that are directly inside one.
 pub fn parts(script: Script) -> List<Script> {
   match script {
-    :act(_, _, _) | :pause(_, _) | :leave(_) | :again(_) | :finish => []
+    :act(_, _, _) | :pause(_, _, _) | :leave(_) | :again(_) | :finish => []
     :sequence(body) => body
     :repeat(_, body) => [body]
-    :branch(_, _, first, second) | :protect(first, second) => [first, second]
+    :branch(_, _, first, second) | :protect(first, second, _) => [first, second]
+  }
+}
+
+// The same statement, with other parts.
+pub fn with_parts(script: Script, take inner: List<Script>) -> Script {
+  match script {
+    :act(_, _, _) | :pause(_, _, _) | :leave(_) | :again(_) | :finish => script
+    :sequence(_) => :sequence(inner)
+    :repeat(name, _) => :repeat(name, inner[0])
+    :branch(test, reads, _, _) => :branch(test, reads, inner[0], inner[1])
+    :protect(_, _, label) => :protect(inner[0], inner[1], label)
+  }
+}
+
+// Labels each pause with its action, and each block with a number.
+pub fn labeled(script: Script) -> Script {
+  var blocks = 0
+  label_all(script, edit blocks)
+}
+
+fn label_all(script: Script, edit blocks: Int) -> Script {
+  var inner = List<Script>()
+  for part in parts(script) { inner.push(label_all(part, edit blocks)) }
+  match script {
+    :pause(action, writes, _) => :pause(action, writes, action)
+    :protect(_, _, _) => {
+      blocks += 1
+      :protect(inner[0], inner[1], "block {blocks}")
+    }
+    else => with_parts(script, inner)
   }
 }

@@ -129,8 +129,8 @@ test "small scripts have the same shape just when their states differ only in ac
     :act("x", [], []),
     :act("x", ["a"], []),
     :act("x", [], ["a"]),
-    :pause("x", []),
-    :pause("reworded", []),
+    :pause("x", [], none),
+    :pause("reworded", [], none),
     :leave("x"),
     :finish,
   ]
