@@ -9,7 +9,7 @@ import ./faults { most_states, ways_out }
 import ./meaning { Input, Outcome, after_cleanup, ask, play, play_all, weight }
 import ./pausable { ScriptError, Statement, Step }
 
-// How a statement is left. `end` is by running past its last step.
+// How a statement is left. `end` is by running past its last step. Saves store these cases by name.
 pub type Exit = end | finish | cancel | leave(Text) | again(Text)
 
 pub type Link = node(Size) | exit(Exit)
@@ -20,6 +20,8 @@ pub data Node<Action: Owned + Copy> {
   if_false: Link,
   on_cancel: Link,
   on_give_up: Link,
+  // For a labeled pause, the exit that each cleanup around it was copied for, innermost first.
+  ways_out: List<Exit> = [],
 }
 
 // The entry is an exit if the statement is left before it reaches a step.
@@ -27,8 +29,13 @@ pub data Fragment<Action: Owned + Copy> { entry: Link, nodes: List<Node<Action>>
 
 // Where a fragment goes in a larger one: the number that its first node gets, and the links that
 // replace some of its exits. Its other exits stay open. A copy of a cleanup also has the offset of
-// the copy that ends in a cancel.
-data Placement { offset: Size, routes: List<Route> = [], canceled_copy: Size? = none }
+// the copy that ends in a cancel, and the way out of the block that it's for.
+data Placement {
+  offset: Size,
+  routes: List<Route> = [],
+  canceled_copy: Size? = none,
+  way_out: Exit? = none,
+}
 
 data Route { exit: Exit, to: Link }
 
@@ -394,6 +401,7 @@ fn protected<Action: Owned + Copy>(
     offset: body.nodes.size + index * cleanup.nodes.size,
     routes: [Route { exit: :end, to: :exit(exits[index]) }],
     canceled_copy,
+    way_out: exits[index],
   })
 
   routes = List.filled_by(exits.size, index => Route {
@@ -480,6 +488,11 @@ fn Placement.node<Action: Owned + Copy>(self, node: Node<Action>, number: Size) 
       @link(node.on_cancel)
     },
     on_give_up: @link(node.on_give_up),
+    ways_out: if @way_out is some(exit) and node.step.label is not none {
+      node.ways_out + [exit]
+    } else {
+      node.ways_out
+    },
   }
 }
 

@@ -1,16 +1,29 @@
-// Checks a script's labels on the tree, so that it sees those that can't be reached too.
+// Checks a script's labels, and finds the blocks around each. It looks at the tree, so it sees the
+// labels that can't be reached too.
 
-import ./pausable { ScriptError, Statement }
+import ./pausable { Block, ScriptError, Statement }
 
-pub type Labels { written: Set<Text> = Set() }
+// Each label has just the nearest block around it, so that deep blocks take little memory.
+pub type Labels { nearest_blocks: Map<Text, Block?> = Map() }
 
 // Where a statement is. Inside an unlabeled block, no pause may have a label, however deep it is.
-type Scope { is_named: Bool, in_unlabeled_block: Bool = false }
+type Scope { is_named: Bool, in_unlabeled_block: Bool = false, nearest_block: Block? = none }
 
 pub fn Labels.of<Action: Owned + Copy>(script: Statement<Action>, is_named: Bool) -> Labels {
   var labels = Labels {}
   labels.add_all(script, Scope { is_named })
   labels
+}
+
+// Returns the blocks around one of the script's labeled pauses, innermost first.
+pub fn Labels.blocks_around(self, label: Text) -> List<Block> {
+  var blocks = List<Block>(), next = @nearest_blocks[label]
+  while next is some(block) {
+    blocks.push(block)
+    next = @nearest_blocks[block.label]
+  }
+
+  blocks
 }
 
 fn Labels.add_all<Action: Owned + Copy>(edit self, statement: Statement<Action>, scope: Scope) {
@@ -29,14 +42,23 @@ fn Labels.add_all<Action: Owned + Copy>(edit self, statement: Statement<Action>,
     :repeat(_, body) => @add_all(body, scope)
     :protect(body, cleanup, label) => {
       if label is some(own) { @add(own, scope) }
-      inside = Scope { ..scope, in_unlabeled_block: scope.in_unlabeled_block or label is none }
-      @add_all(body, inside)
-      @add_all(cleanup, inside)
+      @add_all(body, scope.inside(label, in_cleanup: false))
+      @add_all(cleanup, scope.inside(label, in_cleanup: true))
     }
   }
 }
 
 fn Labels.add(edit self, label: Text, scope: Scope) {
   if not scope.is_named { fail ScriptError.label_without_name(label) }
-  if not @written.add(label) { fail ScriptError.duplicate_label(label) }
+  if @nearest_blocks.has(label) { fail ScriptError.duplicate_label(label) }
+  @nearest_blocks[label] = scope.nearest_block
+}
+
+fn Scope.inside(self, block_label: Text?, in_cleanup: Bool) -> Scope {
+  label = block_label else return Scope { is_named: @is_named, in_unlabeled_block: true }
+  Scope {
+    is_named: @is_named,
+    in_unlabeled_block: @in_unlabeled_block,
+    nearest_block: Block { label, in_cleanup },
+  }
 }

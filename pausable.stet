@@ -18,6 +18,10 @@ import ./meaning { may_read, overwrites, play, reached, saves_are_exact, shows }
 // Where a script goes from a state.
 pub type Target = state(Size) | finished | canceled
 
+// Why a cleanup is running: `end`, `leave(loop)`, `again(loop)`, `finish`, or `cancel`, which
+// covers giving up too.
+pub type WayOut = fragments.Exit
+
 // A place where a script waits for the caller to do one step. A test that's false leads to
 // `if_false`, and for other steps that's the same as `next`. Outside a cleanup, `on_cancel` is the
 // same as `on_give_up`.
@@ -29,6 +33,9 @@ pub data State<Action: Owned + Copy> {
   on_give_up: Target,
   // For a pause, the variables that a later step may read. It's empty for other steps.
   saves: List<Text> = [],
+  // For a labeled pause, why each cleanup that it's in is running, innermost first. That tells
+  // apart the copies of one pause. It's empty for other steps.
+  ways_out: List<WayOut> = [],
 }
 
 // A compiled script. A state's number is its position in `states`.
@@ -39,6 +46,7 @@ pub type Machine<Action: Owned + Copy> {
   pub readonly states: Frozen<List<State<Action>>>,
   // A hash of the states, apart from their actions. A save only fits a machine of the same shape.
   pub readonly shape: Text,
+  labels: Frozen<Labels>,
 }
   claim is_closed(@states) and is_target(@states, @entry)
   claim saves_are_exact(@states)
@@ -115,7 +123,7 @@ pub fn compile<Action: Owned + Copy>(
   claim if succeeds { result.shape == hash_of(result.states).hex(16) }
 
   if not script.is_within(max_depth) { fail :too_deep(max_depth) }
-  _ = Labels.of(script, name is not none)
+  script_labels = Labels.of(script, name is not none)
   whole = fragments.flatten(script, 0, max_states)
   entry = target_of(whole.entry)
   var states = whole.nodes.map(node => state_of(node))
@@ -161,7 +169,14 @@ pub fn compile<Action: Owned + Copy>(
     })
   }
 
-  Machine { name, inputs, entry, shape: shape_of(states), states: Frozen.of(states) }
+  Machine {
+    name,
+    inputs,
+    entry,
+    shape: shape_of(states),
+    states: Frozen.of(states),
+    labels: Frozen.of(script_labels),
+  }
 }
 
 fn state_of<Action: Owned + Copy>(node: Node<Action>) -> State<Action> {
@@ -173,6 +188,7 @@ fn state_of<Action: Owned + Copy>(node: Node<Action>) -> State<Action> {
     if_false: target_of(node.if_false),
     on_cancel: target_of(node.on_cancel),
     on_give_up: target_of(node.on_give_up),
+    ways_out: node.ways_out,
   }
 }
 

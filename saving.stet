@@ -13,7 +13,16 @@ pub data Saved<Value: Owned + Copy> {
   state: Size,
   variables: Map<Text, Value>,
   name: Text? = none,
+  // It has this if its pause is labeled.
+  position: Position? = none,
 }
+
+// Where a run is, in terms that outlast an edit. Both lists are innermost first, and there's a way
+// out for each block whose cleanup the pause is in.
+pub data Position { label: Text, blocks: List<Block>, ways_out: List<WayOut> }
+
+// A protected block around a pause, which is in either its body or its cleanup.
+pub data Block { label: Text, in_cleanup: Bool }
 
 pub Saved<Value: Json> is Json
 pub Saved<Value: Bytes<For>> is Bytes
@@ -59,7 +68,12 @@ pub fn Stepper.save(self) -> Saved<Value> fails StepError {
 
   var variables = Map<Text, Value>()
   for name in state.saves { variables[name] = @value_of(name) }
-  Saved { shape: @shape, state: number, variables, name: @name }
+  Saved { shape: @shape, state: number, variables, name: @name, position: state.position(@labels) }
+}
+
+fn State.position(self, script_labels: Labels) -> Position? {
+  label = try @step.label
+  Position { label, blocks: script_labels.blocks_around(label), ways_out: @ways_out }
 }
 
 // Returns a run that's waiting at the pause where it was saved.
@@ -95,6 +109,7 @@ pub fn Machine.restore<Action: Owned + Copy, Value: Owned + Copy>(
     states: @states,
     shape: @shape,
     at: :state(saved.state),
+    labels: @labels,
     variables: saved.variables,
   }
 }

@@ -38,6 +38,7 @@ pub type Stepper<Action: Owned + Copy, Value: Owned + Copy> {
   pub readonly states: Frozen<List<State<Action>>>,
   pub readonly shape: Text,
   pub readonly at: Target,
+  labels: Frozen<Labels>,
   variables: Map<Text, Value>,
 }
   claim is_closed(@states) and is_target(@states, @at) and saves_are_exact(@states)
@@ -60,7 +61,7 @@ pub fn Machine.start<Action: Owned + Copy, Value: Owned + Copy>(
 
   var variables = Map<Text, Value>()
   assign(edit variables, @inputs, inputs)
-  Stepper { name: @name, states: @states, shape: @shape, at: @entry, variables }
+  Stepper { name: @name, states: @states, shape: @shape, at: @entry, labels: @labels, variables }
 }
 
 // Says what the script needs next. Asking again gives the same answer, until the caller replies.
@@ -164,7 +165,10 @@ fn assign<Value: Owned + Copy>(edit variables: Map<Text, Value>, names: [Text], 
 // The claims above are written in terms of these definitions, which are never compiled.
 
 pub spec fn Stepper.is_run_of(self, machine: Machine<Action>) -> Bool {
-  identical(@states, machine.states) and @shape == machine.shape and @name == machine.name
+  identical(@states, machine.states)
+    and @shape == machine.shape
+    and @name == machine.name
+    and identical(@labels, machine.labels)
 }
 
 pub spec fn Stepper.step(self) -> Step<Action>? {
@@ -195,6 +199,7 @@ internal spec fn Stepper.follows(
   identical(@states, earlier.states)
     and @shape == earlier.shape
     and @name == earlier.name
+    and identical(@labels, earlier.labels)
     and @at == after(state, reply)
     and every name: Text {
       identical(@value(name), assigned(name, state.step.writes, values, earlier.value(name)))

@@ -1,4 +1,5 @@
-import pausable { Machine, ScriptError, act, finish, pause, protect }
+import json
+import pausable { Machine, ScriptError, Stepper, act, finish, pause, protect }
 import random { Rng }
 import ./samples { Script }
 
@@ -37,6 +38,34 @@ test "names and labels change neither the states' steps and links nor the shape"
   labeled = pausable.compile(samples.labeled(script), samples.variables, name: "script")
   expect labeled.listing(action => action) == plain.listing(action => action)
   expect labeled.shape == plain.shape
+}
+
+fn saved_position(run: Stepper<Text, Int>) -> Text {
+  text = json.encode(run.save())
+  text.cut_text(`"position":`).1 else panic("{text} has no position")
+}
+
+// If these texts have to change, users' saves will no longer be restored.
+test "a save at a labeled pause has its blocks, and why each cleanup is running" {
+  inner: Script = protect([act("flush")], [pause("wait", label: "bye")], label: "inner")
+  middle: Script = protect([act("work"), :leave("x")], [inner], label: "middle")
+  var run: Stepper<Text, Int> =
+    named([pausable.repeat("x", [protect([middle], [], label: "outer")])]).start()
+  run.advance()
+  run.advance()
+
+  start = `{"label":"bye","blocks":[{"label":"inner","in_cleanup":true},`
+    + `{"label":"middle","in_cleanup":true},{"label":"outer","in_cleanup":false}],"ways_out":`
+  expect saved_position(run) == start + `["end",{"leave":"x"}]}}`
+
+  // A cancel has to wait for the outermost cleanup, so it becomes that one's way out.
+  run.cancel()
+  expect saved_position(run) == start + `["end","cancel"]}}`
+}
+
+test "a save at an unlabeled pause has no position, even in a labeled block" {
+  run: Stepper<Text, Int> = named([protect([pause("wait")], [], label: "a")]).start()
+  expect run.save().position is none
 }
 
 // A label, with what it's written on and the labels of the blocks around that.
