@@ -14,6 +14,7 @@ import ./labels { Labels }
 import ./liveness
 import ./meaning { Future, Input, Reply, after, agrees, is_closed, is_target, leads_to_read }
 import ./meaning { may_read, overwrites, play, reached, saves_are_exact, shows }
+import ./reach { LabeledPauses }
 
 // Where a script goes from a state.
 pub type Target = state(Size) | finished | canceled
@@ -44,9 +45,11 @@ pub type Machine<Action: Owned + Copy> {
   pub readonly inputs: List<Text>,
   pub readonly entry: Target,
   pub readonly states: Frozen<List<State<Action>>>,
-  // A hash of the states, apart from their actions. A save only fits a machine of the same shape.
+  // A hash of the states, apart from their actions. A save with no label only fits a machine of the
+  // same shape.
   pub readonly shape: Text,
   labels: Frozen<Labels>,
+  pauses: Frozen<LabeledPauses>,
 }
   claim is_closed(@states) and is_target(@states, @entry)
   claim saves_are_exact(@states)
@@ -169,6 +172,7 @@ pub fn compile<Action: Owned + Copy>(
     })
   }
 
+  pauses = reach.labeled_pauses(states, entry)
   Machine {
     name,
     inputs,
@@ -176,6 +180,7 @@ pub fn compile<Action: Owned + Copy>(
     shape: shape_of(states),
     states: Frozen.of(states),
     labels: Frozen.of(script_labels),
+    pauses: Frozen.of(pauses),
   }
 }
 

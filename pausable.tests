@@ -158,6 +158,8 @@ test "an error says what's wrong" {
   expect "{ScriptError.duplicate_label("pay")}" == `the label "pay" is written twice`
   expect "{StepError.wrong_value_count(1, 2)}" == "the script needs 1 value here, but was given 2"
   expect "{RestoreError.not_a_pause(3)}" == "the save is at state 3, which isn't a pause"
+  expect "{RestoreError.missing_variables(["a", "b"])}"
+    == "the save lacks variables that its pause keeps: a, b"
 }
 
 fn plain_state(

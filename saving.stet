@@ -29,10 +29,17 @@ pub Saved<Value: Bytes<For>> is Bytes
 
 // Why a save doesn't fit a machine.
 pub type RestoreError =
+  // These three are for a save with no label.
   | different_script
   | not_a_pause(state: Size)
   | wrong_variables
+  // This is for any save, and comes first.
   | different_name
+  // These are for a save at a labeled pause, which gets the first that applies.
+  | no_such_pause(label: Text)
+  | different_blocks
+  | different_way_out
+  | missing_variables(names: List<Text>)
 
 RestoreError is Shown {
   fn text(self) -> Text {
@@ -40,7 +47,13 @@ RestoreError is Shown {
       :different_script => "the save is from a different script"
       :not_a_pause(state) => "the save is at state {state}, which isn't a pause"
       :wrong_variables => "the save doesn't have the variables that its pause keeps"
-      :different_name => "the save has a name that the script doesn't"
+      :different_name => "the save and the script don't have the same name"
+      :no_such_pause(label) => "the script can't reach a pause with the label \"{label}\""
+      :different_blocks => "the blocks around the save's pause have changed"
+      :different_way_out =>
+        "the save is in a cleanup, for a way out that no longer leads to its pause"
+      :missing_variables(names) =>
+        "the save lacks variables that its pause keeps: {names.join(", ")}"
     }
   }
 }
@@ -76,22 +89,32 @@ fn State.position(self, script_labels: Labels) -> Position? {
   Position { label, blocks: script_labels.blocks_around(label), ways_out: @ways_out }
 }
 
-// Returns a run that's waiting at the pause where it was saved.
+// Returns a run that's waiting at the pause where it was saved. If that pause was labeled, the
+// script may have been edited since, and `fallbacks` has values for variables that the save may
+// lack.
 pub fn Machine.restore<Action: Owned + Copy, Value: Owned + Copy>(
   self,
   take saved: Saved<Value>,
+  fallbacks: Map<Text, Value> = Map(),
 ) -> Stepper<Action, Value> fails RestoreError {
-  claim succeeds == @fits(old saved)
-  claim (fails :different_name) == not @answers_to((old saved).name)
-  claim (fails :different_script) == (@answers_to((old saved).name) and (old saved).shape != @shape)
-  claim if succeeds {
-    result.is_run_of(self) and result.at == :state((old saved).state)
+  claim if (old saved).position is none {
+    succeeds == @fits(old saved)
+      and (fails :different_name) == not @answers_to((old saved).name)
+      and (fails :different_script)
+        == (@answers_to((old saved).name) and (old saved).shape != @shape)
   }
 
-  claim if succeeds {
-    every name: Text {
+  claim if succeeds { result.is_run_of(self) }
+  claim if succeeds and (old saved).position is none {
+    result.at == :state((old saved).state) and every name: Text {
       identical(result.value(name), (old saved).variables.get(name))
     }
+  }
+
+  if saved.position is some(position) {
+    if saved.name != @name { fail :different_name }
+    number = @state_at(position)
+    return @resume(number, carried_over(@states[number].saves, saved.variables, fallbacks))
   }
 
   if saved.name is not none and saved.name != @name { fail :different_name }
@@ -104,13 +127,46 @@ pub fn Machine.restore<Action: Owned + Copy, Value: Owned + Copy>(
     fail :wrong_variables
   }
 
+  @resume(saved.state, saved.variables)
+}
+
+fn Machine.state_at(self, position: Position) -> Size fails RestoreError {
+  copies = @pauses.get(position.label) else fail :no_such_pause(position.label)
+  if position.blocks != @labels.blocks_around(position.label) { fail :different_blocks }
+  copies.get(position.ways_out) else fail :different_way_out
+}
+
+// Returns a value for each of the names, from the save if it has one.
+fn carried_over<Value: Owned + Copy>(
+  names: [Text],
+  saved: Map<Text, Value>,
+  fallbacks: Map<Text, Value>,
+) -> Map<Text, Value> fails RestoreError {
+  var variables = Map<Text, Value>(), missing = List<Text>()
+  for name in names {
+    if (saved.get(name) else fallbacks.get(name)) is some(value) {
+      variables[name] = value
+    } else {
+      missing.push(name)
+    }
+  }
+
+  if not missing.is_empty() { fail :missing_variables(missing.sorted()) }
+  variables
+}
+
+fn Machine.resume<Action: Owned + Copy, Value: Owned + Copy>(
+  self,
+  number: Size,
+  take variables: Map<Text, Value>,
+) -> Stepper<Action, Value> {
   Stepper {
     name: @name,
     states: @states,
     shape: @shape,
-    at: :state(saved.state),
+    at: :state(number),
     labels: @labels,
-    variables: saved.variables,
+    variables,
   }
 }
 

@@ -95,6 +95,14 @@ test "a damaged save is refused" {
   expect shop().restore(Saved { ..saved, variables }) fails :wrong_variables
 }
 
+test "a save at an unlabeled pause ignores fallbacks" {
+  saved = waiting_for_an_order("shop").save()
+  fallbacks: Map<Text, Int> = Map.of_pairs([("price", 8), ("till", 9), ("spare", 10)])
+  expect shop(name: "shop").restore(saved, fallbacks).save() == saved
+  expect shop(name: "shop")
+    .restore(Saved { ..saved, variables: Map() }, fallbacks) fails :wrong_variables
+}
+
 fn first_save(machine: Machine<Text>) -> Saved<Int> {
   run: Run = machine.start(machine.inputs.map(_ => 0))
   run.save()

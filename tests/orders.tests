@@ -1,0 +1,172 @@
+// Saves of the script "order", carried over to edited versions of it.
+
+import bytes
+import codec
+import json
+import pausable { Machine, Saved, Stepper, act, finish, pause, protect }
+import ./samples { Script }
+
+type Run = Stepper<Text, Text>
+
+// The script's parts, for an edit to replace.
+data Order {
+  name: Text? = "order",
+  before: List<Script> = [act("reserve", writes: ["hold"])],
+  paying: List<Script> = [labeled("pay", ["card"]), act("charge", reads: ["card"])],
+  shipping: List<Script> = [labeled("ship")],
+  cleanup: List<Script> = [act("release", reads: ["hold"]), labeled("bye")],
+  block: Text? = "stock",
+}
+
+fn labeled(word: Text, take writes: List<Text> = []) -> Script { pause(word, writes, label: word) }
+
+fn Order.stock(self) -> Script { protect(@paying + @shipping, @cleanup, label: @block) }
+
+// The script with something else in its block's place.
+fn Order.around(self, middle: [Script]) -> Machine<Text> {
+  pausable.compile(pausable.sequence(@before + middle + [act("thank")]), name: @name)
+}
+
+fn Order.machine(self) -> Machine<Text> { @around([@stock()]) }
+
+const order = Order {}
+
+const longer = Order {
+  before: order.before + [act("log")],
+  paying: order.paying + [act("receipt")],
+  cleanup: [order.cleanup[0], act("restock"), labeled("bye")],
+}
+
+const coupon = Order {
+  before: [act("reserve", writes: ["hold", "zone", "coupon"])],
+  paying: [labeled("pay", ["card"]), act("charge", reads: ["card", "zone", "coupon"])],
+}
+
+const early = Order { shipping: [labeled("ship"), finish()] }
+
+fn answer(edit run: Run) {
+  run.advance(if run.request() == :pause("pay") { ["C1"] } else { [] })
+}
+
+fn waiting_at(word: Text) -> Run {
+  var run: Run = order.machine().start()
+  run.advance(["H1"])
+  while run.request() != :pause(word) { answer(edit run) }
+  run
+}
+
+// Answers each request until the script ends, and lists them.
+fn rest_of(take stepper: Run) -> Text {
+  var run = stepper, text = ""
+  loop {
+    match run.request() {
+      :act(action, values) | :test(action, values) => text.add(([action] + values).join(" "))
+      :pause(action) => text.add(action)
+      :finished | :canceled => return "{text}{run.at}"
+    }
+
+    text.add(", ")
+    answer(edit run)
+  }
+}
+
+fn from_bytes(data: [u8]) -> Saved<Text> {
+  bytes.try_decode<Saved<Text>>(data) else panic("it isn't a save")
+}
+
+// The run's save, after a trip through JSON or bytes.
+fn stored(run: Run) -> Saved<Text> {
+  each(json.decode<Saved<Text>>(json.encode(run.save())), from_bytes(bytes.encode(run.save())))
+}
+
+test "a restored run follows the edited script from its pause" {
+  var run = longer.machine().restore(stored(waiting_at("pay")))
+  expect rest_of(run) == "pay, charge C1, receipt, ship, release H1, restock, bye, thank, finished"
+  run.cancel()
+  expect rest_of(run) == "release H1, restock, bye, canceled"
+}
+
+test "a save follows its label when two like pauses are swapped" {
+  first = pausable.compile(pausable.sequence([labeled("a"), labeled("b")]), name: "pair")
+  swapped = pausable.compile(pausable.sequence([labeled("b"), labeled("a")]), name: "pair")
+  expect swapped.shape == first.shape
+  expect rest_of(swapped.restore(stored(first.start()))) == "a, finished"
+}
+
+test "fallbacks fill only the variables that a save lacks" {
+  saved = stored(waiting_at("pay"))
+  expect coupon.machine().restore(saved) fails :missing_variables(["coupon", "zone"])
+
+  fallbacks: Map<Text, Text> = Map.of_pairs([("zone", "EU"), ("coupon", "none"), ("hold", "H9")])
+  expect rest_of(coupon.machine().restore(saved, fallbacks))
+    == "pay, charge C1 EU none, ship, release H1, bye, thank, finished"
+}
+
+test "variables and fallbacks that the pause doesn't keep are dropped" {
+  edited = Order { cleanup: [act("release"), labeled("bye")] }.machine()
+  fallbacks: Map<Text, Text> = Map.of_pairs([("zone", "EU")])
+  run = edited.restore(stored(waiting_at("pay")), fallbacks)
+  expect run.save().variables.is_empty()
+}
+
+test "a save is refused if the blocks around its pause have changed" {
+  edited = each(
+    order.around(order.paying + order.shipping + order.cleanup),
+    order.around([protect([order.stock()], [], label: "lock")]),
+    Order { paying: [], cleanup: order.paying + order.cleanup }.machine(),
+  )
+
+  expect edited.restore(stored(waiting_at("pay"))) fails :different_blocks
+}
+
+test "a save is refused if its pause is gone or can't be reached" {
+  paying: List<Script> = each([], [finish()] + order.paying)
+  expect Order { paying }.machine().restore(stored(waiting_at("pay"))) fails :no_such_pause("pay")
+}
+
+test "a save is refused by a script with another name, or none" {
+  saved = stored(waiting_at("pay"))
+  expect Order { name: "refund" }.machine().restore(saved) fails :different_name
+  expect pausable.compile(pause("pay")).restore(saved) fails :different_name
+  expect order.machine().restore(Saved { ..saved, name: none }) fails :different_name
+}
+
+test "a save in a cleanup needs a run that gets there by the same way out" {
+  var run = waiting_at("bye")
+  expect rest_of(longer.machine().restore(run.save())) == "bye, thank, finished"
+  expect early.machine().restore(run.save()) fails :different_way_out
+
+  run.cancel()
+  expect rest_of(each(longer, early).machine().restore(stored(run))) == "bye, canceled"
+}
+
+test "the script's labels are checked once, however many copies its cleanup has" {
+  expect order.machine().states.count(state => state.step.label == "bye") == 2
+  expect Order { name: none }.machine() fails :label_without_name("stock")
+  expect Order { shipping: [pause("ship", label: "stock")] }.machine() fails :duplicate_label(
+    "stock"
+  )
+  expect Order { block: none }.machine() fails :in_unlabeled_block("pay")
+}
+
+// The package wrote these before it had names and labels.
+const stored_json = `{"shape":"5ccdc6f888d4a697","state":1,"variables":{"hold":"H1"}}`
+const stored_bytes = "83e544c74a694b5035636364633666383838643461363937016244686f6c64424831"
+
+test "a save from before labels goes by shape, and by label once it's saved again" {
+  saved = each(
+    json.decode<Saved<Text>>(stored_json),
+    from_bytes(codec.from_hex(stored_bytes) else panic("it isn't hex")),
+  )
+
+  expect longer.machine().restore(saved) fails :different_script
+  run = order.machine().restore(saved)
+  expect run.save() == waiting_at("pay").save()
+  expect longer.machine().restore(run.save()).request() == :pause("pay")
+}
+
+test "a labeled save's shape and state number are ignored, and saving again renews them" {
+  saved = Saved { ..waiting_at("pay").save(), shape: "", state: 1 << 50 }
+  expect longer.machine().restore(saved).save()
+    == Saved { ..saved, shape: longer.machine().shape, state: 2 }
+}
