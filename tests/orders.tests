@@ -3,7 +3,7 @@
 import bytes
 import codec
 import json
-import pausable { Machine, Saved, Stepper, act, finish, pause, protect }
+import pausable { EditReport, Machine, Refusal, Saved, Stepper, act, finish, pause, protect }
 import ./samples { Script }
 
 type Run = Stepper<Text, Text>
@@ -169,4 +169,72 @@ test "a labeled save's shape and state number are ignored, and saving again rene
   saved = Saved { ..waiting_at("pay").save(), shape: "", state: 1 << 50 }
   expect longer.machine().restore(saved).save()
     == Saved { ..saved, shape: longer.machine().shape, state: 2 }
+}
+
+fn refusals(edited: Order, fallbacks: [Text] = []) -> List<Refusal> {
+  report = pausable.check_edit(order.machine(), edited.machine(), fallbacks)
+  expect not report.refuses_unlabeled
+  report.refusals
+}
+
+test "the check lists the pauses whose saves an edit would refuse" {
+  expect refusals(each(order, longer)) == []
+  expect refusals(coupon)
+    == [Refusal { label: "pay", reason: :missing_variables(["coupon", "zone"]) }]
+  expect refusals(coupon, ["zone"])
+    == [Refusal { label: "pay", reason: :missing_variables(["coupon"]) }]
+  expect refusals(early) == [Refusal { label: "bye", reason: :different_way_out }]
+}
+
+test "it lists each pause once, sorted by label" {
+  expect refusals(Order { name: "refund" })
+    == ["bye", "pay", "ship"].map(label => Refusal { label, reason: :different_name })
+}
+
+test "it says whether saves at unlabeled pauses would be refused" {
+  earlier = Order { shipping: [pause("ship")] }
+  expect pausable.check_edit(
+    earlier.machine(),
+    Order { ..longer, shipping: earlier.shipping }.machine(),
+  ) == EditReport { refusals: [], refuses_unlabeled: true }
+  expect not pausable.check_edit(earlier.machine(), order.machine()).refuses_unlabeled
+  expect pausable.check_edit(
+    earlier.machine(),
+    Order { name: "refund" }.machine(),
+  ).refuses_unlabeled
+}
+
+// The pause bye, in a cleanup that's run for the block's end, for leaving a loop, or for a cancel.
+fn leaving(take after_end: List<Script>, take after_leave: List<Script>) -> Machine<Text> {
+  block: Script =
+    protect([pausable.branch("is_done", if_true: [:leave("x")])], [labeled("bye")], label: "b")
+  round: Script = pausable.repeat("x", [block] + after_end + [finish()])
+  pausable.compile(pausable.sequence([round] + after_leave), ["a", "b", "c"], name: "order")
+}
+
+test "it names all the variables that any of a pause's saves lacks" {
+  edited = leaving([act("x", reads: ["c", "b"])], [act("y", reads: ["a", "c"])])
+  expect pausable.check_edit(leaving([], []), edited).refusals
+    == [Refusal { label: "bye", reason: :missing_variables(["a", "b", "c"]) }]
+}
+
+test "a way out comes before variables, whichever save it's for" {
+  exit: Script = each(pausable.leave("x"), pausable.sequence([]))
+  block: Script = protect([exit], [labeled("bye"), act("x", reads: ["a"])], label: "b")
+  edited = pausable.compile(pausable.repeat("x", [block]), ["a"], name: "order")
+  expect pausable.check_edit(leaving([], []), edited).refusals
+    == [Refusal { label: "bye", reason: :different_way_out }]
+}
+
+// The inner block has no step to give up, so no run gets to its cleanup's copy for a cancel.
+test "a copy of a pause that no run reaches neither takes a save nor makes one" {
+  nested: List<Machine<Text>> = [List<Script>(), [act("work")]].map(body => {
+    order.around([protect([], [protect(body, [labeled("bye")], label: "inner")], label: "outer")])
+  })
+
+  expect nested[0].states.count(state => state.step.label == "bye") == 4
+  expect pausable.check_edit(nested[0], nested[0]).refusals == []
+  expect pausable.check_edit(nested[0], nested[1]).refusals == []
+  expect pausable.check_edit(nested[1], nested[0]).refusals
+    == [Refusal { label: "bye", reason: :different_way_out }]
 }
