@@ -41,10 +41,14 @@ fn start<Action: Owned + Copy>(machine: Machine<Action>) -> Stepper<Action, Int>
 
 // Any step may be canceled or given up, even a mark.
 fn watch(machine: Machine<Mark<Text>>, replies: [Reply]) {
-  var run = start(machine), watcher = Watcher {}
-  for reply in replies + List.filled(machine.states.size, Reply.give_up) {
+  watch_from(start(machine), Watcher {}, replies)
+}
+
+fn watch_from(take stepper: Stepper<Mark<Text>, Int>, take so_far: Watcher, replies: [Reply]) {
+  var run = stepper, watcher = so_far
+  for reply in replies + List.filled(run.states.size, Reply.give_up) {
     :state(number) = run.at else break
-    step = machine.states[number].step
+    step = run.states[number].step
     watcher.see(step.action, reply)
     send(edit run, step, reply)
   }
@@ -88,6 +92,42 @@ fn check(script: Script, tries: Int, edit rng: Rng) {
 test "each entered cleanup runs exactly once and to its end, innermost first" (seed: u64) {
   var rng = random.new(seed)
   check(samples.script(edit rng), 10, edit rng)
+}
+
+// The blocks' labels, in the order that `marked` numbers them from 1.
+fn block_labels(script: Script) -> List<Text?> {
+  own: List<Text?> = if script is :protect(_, _, label) { [label] } else { [] }
+  own + samples.parts(script).flat_map(part => block_labels(part))
+}
+
+// The same block or cleanup in an edited script.
+fn renumbered(place: Place, from: [Text?], to: [Text?]) -> Place {
+  (:block(number) | :cleanup(number)) = place else return place
+  new_number = 1 + (to.find(from[number - 1]) else panic("a block that was entered is gone"))
+  if place is :block(_) { :block(new_number) } else { :cleanup(new_number) }
+}
+
+test "a run that's carried over an edit owes just the cleanups that it did before" (seed: u64) {
+  var rng = random.new(seed)
+  fallbacks = Map.of(samples.variables, name => (name, 0))
+  for _ in 0..10 {
+    (earlier, later) = samples.versions(edit rng)
+    edited = pausable.compile(marked(later), samples.variables, name: "script") catch _ { continue }
+    machine = pausable.compile(marked(earlier), samples.variables, name: "script")
+    (from, to) = (block_labels(earlier), block_labels(later))
+    var run = start(machine), watcher = Watcher {}
+    for reply in samples.replies(edit rng) {
+      :state(number) = run.at else break
+      step = machine.states[number].step
+      if step.label is not none and edited.restore(run.save(), fallbacks) returns restored {
+        open = watcher.open.map(place => renumbered(place, from, to))
+        watch_from(restored, Watcher { open }, samples.replies(edit rng))
+      }
+
+      watcher.see(step.action, reply)
+      send(edit run, step, reply)
+    }
+  }
 }
 
 // Most of these have a block or a cleanup that's empty, or that starts with an exit.

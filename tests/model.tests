@@ -14,15 +14,48 @@ type Interpreter {
   log: List<Text> = [],
   open_cleanups: Int = 0,
   is_cancel_waiting: Bool = false,
+  blocks: List<OpenBlock> = [],
+  last_step: Script? = none,
 }
 
-type Signal = carry_on | leave(Text) | again(Text) | finish | cancel | out_of_replies
+// A block that has been entered. It has a way out once its cleanup is running.
+pub data OpenBlock { label: Text?, way_out: Signal? = none }
+
+pub type Signal = carry_on | leave(Text) | again(Text) | finish | cancel | out_of_replies
 
 const inputs: List<Int> = [-1, -2, -3, -4]
 
+fn Interpreter.new(replies: [Reply]) -> Interpreter {
+  Interpreter { replies, variables: Map.of_pairs([("a", -1), ("b", -2), ("c", -3), ("d", -4)]) }
+}
+
+// A step that a script is waiting at, and the blocks around it, outermost first.
+pub data Waiting { action: Text, is_pause: Bool, label: Text?, blocks: List<OpenBlock> }
+
+pub fn waiting_after(script: Script, replies: [Reply]) -> Waiting? {
+  var interpreter = Interpreter(replies)
+  if interpreter.run(script) != :out_of_replies { return none }
+
+  var blocks = interpreter.blocks
+  if interpreter.is_cancel_waiting
+      and blocks.find_where(block => block.way_out is not none) is some(outermost) {
+    blocks[outermost].way_out = Signal.cancel
+  }
+
+  match try interpreter.last_step {
+    :pause(action, _, label) => Waiting { action, is_pause: true, label, blocks }
+    :act(action, _, _) | :branch(action, _, _, _) => Waiting {
+      action,
+      is_pause: false,
+      label: none,
+      blocks,
+    }
+    else => panic("it isn't a step")
+  }
+}
+
 fn interpret(script: Script, replies: [Reply]) -> List<Text> {
-  variables: Map<Text, Int> = Map.of_pairs([("a", -1), ("b", -2), ("c", -3), ("d", -4)])
-  var interpreter = Interpreter { replies, variables }
+  var interpreter = Interpreter(replies)
   match interpreter.run(script) {
     :carry_on | :finish => interpreter.log.push("finished")
     :cancel => interpreter.log.push("canceled")
@@ -34,6 +67,7 @@ fn interpret(script: Script, replies: [Reply]) -> List<Text> {
 }
 
 fn Interpreter.run(edit self, script: Script) -> Signal {
+  if script is :act(_, _, _) | :pause(_, _, _) | :branch(_, _, _, _) { @last_step = script }
   match script {
     :act(action, reads, writes) => signal_of(@ask(action, reads, writes))
     :pause(action, writes, _) => signal_of(@ask(action, [], writes))
@@ -58,11 +92,15 @@ fn Interpreter.run(edit self, script: Script) -> Signal {
     :leave(name) => :leave(name)
     :again(name) => :again(name)
     :finish => :finish
-    :protect(body, cleanup, _) => {
+    :protect(body, cleanup, label) => {
+      @blocks.push(OpenBlock { label })
       signal = @run(body)
       if signal == :out_of_replies { return signal }
       @open_cleanups += 1
+      @blocks[@blocks.size - 1].way_out = signal
       cleanup_signal = @run(cleanup)
+      if cleanup_signal == :out_of_replies { return cleanup_signal }
+      _ = @blocks.pop()
       @open_cleanups -= 1
       if cleanup_signal != :carry_on { return cleanup_signal }
       if @is_cancel_waiting and @open_cleanups == 0 { :cancel } else { signal }
@@ -118,6 +156,12 @@ fn send(edit run: Run, machine: pausable.Machine<Text>, reply: Reply, turn: Int)
   }
 }
 
+pub fn run_after(machine: pausable.Machine<Text>, replies: [Reply]) -> Stepper<Text, Int> {
+  var run: Run = machine.start(inputs)
+  for turn, reply in replies { send(edit run, machine, reply, turn) }
+  run
+}
+
 // If it's forgetful, it replaces the run at each pause with one that's been through JSON and bytes.
 fn step_through(
   machine: pausable.Machine<Text>,
@@ -145,11 +189,13 @@ test "the states ask for the same steps, with the same values, as the script" (s
   var rng = random.new(seed)
   script = samples.script(edit rng)
   machine = pausable.compile(script, samples.variables)
+  labeled = pausable.compile(samples.labeled(script), samples.variables, name: "script")
   for _ in 0..10 {
     replies = samples.replies(edit rng)
     expected = interpret(script, replies)
     expect step_through(machine, replies) == expected
     expect step_through(machine, replies, is_forgetful: true) == expected
+    expect step_through(labeled, replies, is_forgetful: true) == expected
   }
 }
 

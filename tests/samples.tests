@@ -152,3 +152,53 @@ fn label_all(script: Script, edit blocks: Int) -> Script {
     else => with_parts(script, inner)
   }
 }
+
+// A script with labels on its blocks and most of its pauses, and a version after a few edits. The
+// edited one may not compile.
+pub fn versions(edit rng: Rng) -> (Script, Script) {
+  var writer = Writer {
+    rng: random.new(u64(rng.below(1 << 60))),
+    is_marked: false,
+    is_careless: false,
+    count: 1_000_000,
+  }
+
+  earlier = writer.without_some_labels(labeled(script(edit rng)))
+  (earlier, writer.edited(earlier, odds: [4, 12, 40][rng.below(3)]))
+}
+
+fn Writer.without_some_labels(edit self, script: Script) -> Script {
+  if script is :pause(action, writes, _) and @rng.below(8) == 0 {
+    return :pause(action, writes, none)
+  }
+
+  with_parts(script, parts(script).map(part => @without_some_labels(part)))
+}
+
+fn Writer.edited(edit self, earlier: Script, odds: Int) -> Script {
+  inner = parts(earlier).map(part => @edited(part, odds))
+  same = with_parts(earlier, inner)
+  if @rng.below(odds) != 0 { return same }
+
+  @count += 1
+  step: Script = :act("act {@count}", @names(), @names())
+  exits: List<Script> = [:finish, :finish, :leave("x"), :again("y")]
+  match @rng.below(10) {
+    0 => :sequence([])
+    1 => :sequence([step, same])
+    2 | 3 => :sequence([same, step])
+    4 => :sequence([same, exits[@rng.below(exits.size)]])
+    5 => :protect(same, step, "block {@count}")
+    6 => :protect(step, same, "block {@count}")
+    7 => :sequence(inner)
+    8 => with_parts(same, inner.reversed())
+    else => match same {
+      :leave(name) => :again(name)
+      :protect(:sequence([:protect(body, first, near), ..]), second, far) =>
+        :protect(:protect(body, first, far), second, near)
+      :pause(action, writes, label) =>
+        :pause(action, writes, if label is none { action } else { none })
+      else => same
+    }
+  }
+}
