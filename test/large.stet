@@ -57,6 +57,51 @@ fn wide_script(width: Size) {
   }
 }
 
+// Every save of a script is carried over a step that's put in front, and refused under another
+// name.
+fn carry_over(script: Script, labeled_pauses: Size) {
+  earlier = pausable.compile(script, name: "large")
+  edited = pausable.compile(pausable.sequence([act(-1), script]), name: "large")
+  check(pausable.check_edit(earlier, edited).refusals == [], "no save would be refused")
+
+  renamed = pausable.compile(script, name: "other")
+  check(
+    pausable.check_edit(earlier, renamed).refusals.size == labeled_pauses,
+    "each pause is listed",
+  )
+
+  var run: Run = earlier.start()
+  while run.request() is :pause(n) {
+    check(edited.restore(run.save()).request() == :pause(n), "the save is at its own pause")
+    run.advance()
+  }
+
+  check(run.request() == :finished, "the labeled script finishes")
+}
+
+fn labeled_scripts(length: Size, depth: Size, cleanup_depth: Size) {
+  long: List<Script> = List.filled_by(length, n => {
+    protect([], cleanup: [pause(n, label: "pause {n}")], label: "block {n}")
+  })
+
+  carry_over(pausable.sequence(long), length)
+
+  var deep: Script = pausable.sequence([])
+  for n in 0..depth {
+    deep = protect([pause(n, label: "pause {n}"), deep], [], label: "block {n}")
+  }
+
+  carry_over(deep, depth)
+
+  // Each level doubles the copies of the innermost pause.
+  var copied: Script = pausable.sequence([])
+  for n in 0..cleanup_depth {
+    copied = protect([pause(n, label: "pause {n}")], [copied], label: "block {n}")
+  }
+
+  carry_over(copied, cleanup_depth)
+}
+
 // The README's advice for a script from outside.
 fn compile_with_limits(script: Script) -> pausable.Machine<Int> {
   limits = tasks.Limits { cpu: :total(10s), memory: 256 << 20 }
@@ -81,5 +126,6 @@ fn main() {
   long_script(100_000)
   deep_script(1_000)
   wide_script(1_000)
+  labeled_scripts(50_000, 1_000, 15)
   outside_scripts()
 }
