@@ -20,8 +20,13 @@ pub data Node<Action: Owned + Copy> {
   if_false: Link,
   on_cancel: Link,
   on_give_up: Link,
-  // For a labeled pause, the exit that each cleanup around it was copied for, innermost first.
-  ways_out: List<Exit> = [],
+  // Only a labeled pause in a cleanup has these. Nodes are moved often, so this is kept small.
+  copied_for: Frozen<List<Exit>>? = none,
+}
+
+// For a labeled pause, the exit that each cleanup around it was copied for, innermost first.
+pub fn Node.ways_out(self) -> List<Exit> {
+  if @copied_for is some(exits) { exits.value } else { [] }
 }
 
 // The entry is an exit if the statement is left before it reaches a step.
@@ -488,10 +493,10 @@ fn Placement.node<Action: Owned + Copy>(self, node: Node<Action>, number: Size) 
       @link(node.on_cancel)
     },
     on_give_up: @link(node.on_give_up),
-    ways_out: if @way_out is some(exit) and node.step.label is not none {
-      node.ways_out + [exit]
+    copied_for: if @way_out is some(exit) and node.step.label is not none {
+      Frozen.of(node.ways_out() + [exit])
     } else {
-      node.ways_out
+      node.copied_for
     },
   }
 }

@@ -193,7 +193,7 @@ fn state_of<Action: Owned + Copy>(node: Node<Action>) -> State<Action> {
     if_false: target_of(node.if_false),
     on_cancel: target_of(node.on_cancel),
     on_give_up: target_of(node.on_give_up),
-    ways_out: node.ways_out,
+    ways_out: node.ways_out(),
   }
 }
 
