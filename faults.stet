@@ -17,10 +17,22 @@ pub spec fn has_fault<Action: Owned + Copy>(
     :no_such_loop(name) => may_exit(script, :leave(name)) or may_exit(script, :again(name))
     :empty_loop(_) | :exit_from_cleanup => has_bad_part(script, fault)
     :unset_variable(name) => needs_input(script, name) and not inputs.has(name)
-    :label_without_name(label) => script_name is none and times_written(script, label) > 0
+    :label_without_name(_) | :duplicate_label(_) | :in_unlabeled_block(_) =>
+      has_label_fault(script, script_name is not none, fault)
+    :too_many_states(_) | :too_deep(_) => false
+  }
+}
+
+pub spec fn has_label_fault<Action: Owned + Copy>(
+  script: Statement<Action>,
+  is_named: Bool,
+  fault: ScriptError,
+) -> Bool {
+  match fault {
+    :label_without_name(label) => not is_named and times_written(script, label) > 0
     :duplicate_label(label) => times_written(script, label) > 1
     :in_unlabeled_block(label) => is_in_unlabeled_block(script, label, false)
-    :too_many_states(_) | :too_deep(_) => false
+    else => false
   }
 }
 

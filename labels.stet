@@ -1,6 +1,7 @@
 // Checks a script's labels, and finds the blocks around each. It looks at the tree, so it sees the
 // labels that can't be reached too.
 
+import ./faults { has_label_fault, is_in_unlabeled_block, times_written }
 import ./pausable { Block, ScriptError, Statement }
 
 // Each label has just the nearest block around it, so that deep blocks take little memory.
@@ -10,6 +11,12 @@ pub type Labels { nearest_blocks: Map<Text, Block?> = Map() }
 type Scope { is_named: Bool, in_unlabeled_block: Bool = false, nearest_block: Block? = none }
 
 pub fn Labels.of<Action: Owned + Copy>(script: Statement<Action>, is_named: Bool) -> Labels {
+  claim if succeeds {
+    every fault: ScriptError { not has_label_fault(script, is_named, fault) }
+  }
+
+  claim if fails ScriptError(fault) { has_label_fault(script, is_named, fault) }
+
   var labels = Labels {}
   labels.add_all(script, Scope { is_named })
   labels
@@ -27,6 +34,24 @@ pub fn Labels.blocks_around(self, label: Text) -> List<Block> {
 }
 
 fn Labels.add_all<Action: Owned + Copy>(edit self, statement: Statement<Action>, scope: Scope) {
+  claim if succeeds {
+    every label: Text {
+      @count(label) == (old self).count(label) + times_written(statement, label)
+        and (scope.is_named or times_written(statement, label) == 0)
+        and not is_in_unlabeled_block(statement, label, scope.in_unlabeled_block)
+    }
+  }
+
+  claim if fails ScriptError(fault) {
+    match fault {
+      :label_without_name(label) => not scope.is_named and times_written(statement, label) > 0
+      :duplicate_label(label) => (old self).count(label) + times_written(statement, label) > 1
+      :in_unlabeled_block(label) =>
+        is_in_unlabeled_block(statement, label, scope.in_unlabeled_block)
+      else => false
+    }
+  }
+
   match statement {
     :act(_, _, _) | :pause(_, _, none) | :leave(_) | :again(_) | :finish => {}
     :pause(_, _, some(label)) => {
@@ -34,7 +59,18 @@ fn Labels.add_all<Action: Owned + Copy>(edit self, statement: Statement<Action>,
       if scope.in_unlabeled_block { fail ScriptError.in_unlabeled_block(label) }
     }
     // allow(deep-input): `compile` has refused a tree that's deeper than `max_depth`.
-    :sequence(body) => for inner in body { @add_all(inner, scope) }
+    :sequence(body) => for index, inner in body {
+      invariant every label: Text {
+        @count(label)
+            == (old self).count(label) + body[..index].sum(done => times_written(done, label))
+          and (scope.is_named or body[..index].sum(done => times_written(done, label)) == 0)
+          and every done in body[..index] {
+            not is_in_unlabeled_block(done, label, scope.in_unlabeled_block)
+          }
+      }
+
+      @add_all(inner, scope)
+    }
     :branch(_, _, if_true, if_false) => {
       @add_all(if_true, scope)
       @add_all(if_false, scope)
@@ -61,4 +97,8 @@ fn Scope.inside(self, block_label: Text?, in_cleanup: Bool) -> Scope {
     in_unlabeled_block: @in_unlabeled_block,
     nearest_block: Block { label, in_cleanup },
   }
+}
+
+spec fn Labels.count(self, label: Text) -> Int {
+  if @nearest_blocks.has(label) { 1 } else { 0 }
 }
