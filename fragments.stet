@@ -2,10 +2,10 @@
 // list of nodes with some links left open as exits. The statement around it moves those nodes into
 // its own list, and connects the exits that it's responsible for.
 
-part proofs/fragments, proofs/exits
+part proofs/fragments, proofs/exits, proofs/copies
 
 import ./faults { has_bad_part, is_empty_loop, is_over_limit, may_exit, may_exit_all, no_replies }
-import ./faults { most_states, ways_out }
+import ./faults { most_states, times_written, ways_out }
 import ./meaning { Input, Outcome, after_cleanup, ask, play, play_all, weight }
 import ./pausable { ScriptError, Statement, Step }
 
@@ -78,6 +78,12 @@ pub fn flatten<Action: Owned + Copy>(
 
   claim if fails ScriptError(fault) {
     is_over_limit(fault, max_states) or has_bad_part(statement, fault)
+  }
+
+  claim if succeeds {
+    every wanted: PauseCopy {
+      count_copies(result.nodes, wanted) <= times_written(statement, wanted.label)
+    }
   }
 
   fragment: Fragment<Action> = match statement {
@@ -163,6 +169,13 @@ fn flatten_all<Action: Owned + Copy>(
   claim if succeeds { result.nodes.size <= min(max(max_states, 0) - held, most) }
   claim if fails :too_many_states(_) { max_states < held + most }
 
+  claim if succeeds {
+    every wanted: PauseCopy {
+      count_copies(result.nodes, wanted)
+        <= body[from..to].sum(inner => times_written(inner, wanted.label))
+    }
+  }
+
   if from == to { return jump(:end) }
   if to - from == 1 { return flatten(body[from], held, max_states) }
   middle = from + (to - from) / 2
@@ -202,6 +215,9 @@ fn single<Action: Owned + Copy>(take step: Step<Action>) -> Fragment<Action> {
 
   claim result.is_tidy() and result.nodes.size == 1
   claim every exit: Exit { result.has_exit(exit) == (exit == :end) }
+  claim every wanted: PauseCopy {
+    count_copies(result.nodes, wanted) <= Int((old step).label == wanted.label)
+  }
 
   Fragment { entry: :node(0), nodes: [new_node(step, :exit(:end), :exit(:end))] }
 }
@@ -241,6 +257,10 @@ fn chain<Action: Owned + Copy>(
   }
 
   claim result.nodes.size <= first.nodes.size + second.nodes.size
+  claim every wanted: PauseCopy {
+    count_copies(result.nodes, wanted)
+      <= count_copies(first.nodes, wanted) + count_copies(second.nodes, wanted)
+  }
 
   // Steps that can't be reached get no states.
   exits = first.exits()
@@ -284,6 +304,11 @@ fn fork<Action: Owned + Copy>(
   }
 
   claim result.nodes.size == 1 + if_true.nodes.size + if_false.nodes.size
+  proved require test.label is none
+  claim every wanted: PauseCopy {
+    count_copies(result.nodes, wanted)
+      == count_copies(if_true.nodes, wanted) + count_copies(if_false.nodes, wanted)
+  }
 
   early = Placement { offset: 1 }
   late = Placement { offset: 1 + if_true.nodes.size }
@@ -322,6 +347,12 @@ fn looped<Action: Owned + Copy>(name: Text, body: Fragment<Action>) -> Fragment<
         } else {
           exit != :leave(name) and exit != :again(name) and body.has_exit(exit)
         }
+    }
+  }
+
+  claim if succeeds {
+    every wanted: PauseCopy {
+      count_copies(result.nodes, wanted) == count_copies(body.nodes, wanted)
     }
   }
 
@@ -388,6 +419,14 @@ fn protected<Action: Owned + Copy>(
   claim if succeeds { result.nodes.size <= most }
   claim if fails :too_many_states(_) { max_states < most }
 
+  // Each copy of the cleanup has a way out of its own.
+  claim if succeeds {
+    every wanted: PauseCopy {
+      count_copies(result.nodes, wanted)
+        <= count_copies(body.nodes, wanted) + count_copies(cleanup.nodes, wanted.inner())
+    }
+  }
+
   // Such an exit would skip the rest of the cleanup, and could undo a cancel.
   if cleanup.exits().any(exit => exit != :end and exit != :cancel) {
     fail ScriptError.exit_from_cleanup
@@ -434,7 +473,19 @@ fn protected<Action: Owned + Copy>(
       }
     }
 
+    invariant every wanted: PauseCopy {
+      count_copies(nodes, wanted)
+        == count_copies(body.nodes, wanted)
+          + if wanted.ways_out.last() is some(exit) and exits[..index].has(exit) {
+            count_copies(cleanup.nodes, wanted.inner())
+          } else {
+            0
+          }
+    }
+
     moved = cleanup.placed(placement)
+    proof counts_joined(nodes, moved)
+    prove placement.way_out == exits[index] and not exits[..index].has(exits[index])
     proof copy_exits(placement, exits[index], canceled_copy, cleanup.nodes, moved)
     proof joined_exits(nodes, moved)
     nodes.append(moved)
@@ -477,6 +528,11 @@ fn note_exit(edit exits: List<Exit>, link: Link) {
 fn Fragment.placed(self, placement: Placement) -> List<Node<Action>> {
   claim result.size == @nodes.size
   claim every number, node in @nodes { placement.moves_node(node, number, result[number]) }
+  claim every wanted: PauseCopy {
+    count_copies(result, wanted) == placement.count_placed(@nodes, wanted)
+  } by {
+    counts_placed(placement, @nodes, result, wanted)
+  }
 
   List.filled_by(@nodes.size, number => placement.node(@nodes[number], number))
 }

@@ -1,0 +1,87 @@
+// Proves that a pause's ways out tell its copies apart, by counting the nodes that have the same
+// ones.
+
+part of fragments
+
+pub spec data PauseCopy { label: Text, ways_out: List<Exit> }
+
+pub spec fn ways_of<Action: Owned + Copy>(node: Node<Action>) -> [Exit] {
+  if node.copied_for is some(exits) { exits.value } else { [] }
+}
+
+pub spec fn is_copy<Action: Owned + Copy>(node: Node<Action>, wanted: PauseCopy) -> Bool {
+  node.step.label == wanted.label and ways_of(node) == wanted.ways_out
+}
+
+pub spec fn count_copies<Action: Owned + Copy>(nodes: [Node<Action>], wanted: PauseCopy) -> Int {
+  claim result >= 0
+
+  nodes.count(node => is_copy(node, wanted))
+}
+
+// The same pause, as it was before the outermost cleanup around it was copied.
+spec fn PauseCopy.inner(self) -> PauseCopy {
+  PauseCopy { ..self, ways_out: @ways_out[..max(@ways_out.size - 1, 0)] }
+}
+
+spec fn Placement.notes_way_out<Action: Owned + Copy>(
+  self,
+  from: Node<Action>,
+  to: Node<Action>,
+) -> Bool {
+  to.step.label == from.step.label
+    and ways_of(to)
+      == if @way_out is some(exit) and from.step.label is not none {
+        ways_of(from) + [exit]
+      } else {
+        ways_of(from)
+      }
+}
+
+spec fn Placement.count_placed<Action: Owned + Copy>(
+  self,
+  part: [Node<Action>],
+  wanted: PauseCopy,
+) -> Int {
+  exit = @way_out else return count_copies(part, wanted)
+  if wanted.ways_out.last() == exit { count_copies(part, wanted.inner()) } else { 0 }
+}
+
+proof fn counts_placed<Action: Owned + Copy>(
+  placement: Placement,
+  part: [Node<Action>],
+  moved: [Node<Action>],
+  wanted: PauseCopy,
+) {
+  require moved.size == part.size,
+    every number, node in part { placement.notes_way_out(node, moved[number]) }
+  decreases part.size
+
+  claim count_copies(moved, wanted) == placement.count_placed(part, wanted)
+
+  if part.size > 0 {
+    counts_placed(placement, part[..part.size - 1], moved[..part.size - 1], wanted)
+  }
+}
+
+proof fn counts_joined<Action: Owned + Copy>(first: [Node<Action>], second: [Node<Action>]) {
+  claim every wanted: PauseCopy {
+    count_copies(first + second, wanted)
+      == count_copies(first, wanted) + count_copies(second, wanted)
+  }
+}
+
+pub proof fn counts_two<Action: Owned + Copy>(
+  nodes: [Node<Action>],
+  first: Int,
+  second: Int,
+  wanted: PauseCopy,
+) {
+  require 0 <= first < second < nodes.size,
+    is_copy(nodes[first], wanted),
+    is_copy(nodes[second], wanted)
+
+  claim count_copies(nodes, wanted) >= 2
+
+  prove count_copies(nodes[..second], wanted) >= 1 and count_copies(nodes[second..], wanted) >= 1
+}
