@@ -5,7 +5,15 @@ import ./faults { has_label_fault, is_in_unlabeled_block, times_written }
 import ./pausable { Block, ScriptError, Statement }
 
 // Each label has just the nearest block around it, so that deep blocks take little memory.
-pub type Labels { nearest_blocks: Map<Text, Block?> = Map() }
+pub type Labels {
+  nearest_blocks: Map<Text, Block?> = Map(),
+  all_blocks: ProofOnly<SpecMap<Text, Nesting>> = proof_only(SpecMap<Text, Nesting>()),
+}
+  claim every label, nearest in @nearest_blocks {
+    @around(label) == @starting_at(nearest) and @knows(nearest)
+  }
+
+spec data Nesting { blocks: List<Block> }
 
 // Where a statement is. Inside an unlabeled block, no pause may have a label, however deep it is.
 type Scope { is_named: Bool, in_unlabeled_block: Bool = false, nearest_block: Block? = none }
@@ -24,8 +32,12 @@ pub fn Labels.of<Action: Owned + Copy>(script: Statement<Action>, is_named: Bool
 
 // Returns the blocks around one of the script's labeled pauses, innermost first.
 pub fn Labels.blocks_around(self, label: Text) -> List<Block> {
+  claim result == @around(label)
+
   var blocks = List<Block>(), next = @nearest_blocks[label]
   while next is some(block) {
+    invariant @knows(next) and blocks + @starting_at(next) == @around(label)
+
     blocks.push(block)
     next = @nearest_blocks[block.label]
   }
@@ -34,6 +46,7 @@ pub fn Labels.blocks_around(self, label: Text) -> List<Block> {
 }
 
 fn Labels.add_all<Action: Owned + Copy>(edit self, statement: Statement<Action>, scope: Scope) {
+  proved require @knows(scope.nearest_block)
   claim if succeeds {
     every label: Text {
       @count(label) == (old self).count(label) + times_written(statement, label)
@@ -60,6 +73,7 @@ fn Labels.add_all<Action: Owned + Copy>(edit self, statement: Statement<Action>,
     }
     // allow(deep-input): `compile` has refused a tree that's deeper than `max_depth`.
     :sequence(body) => for index, inner in body {
+      invariant @knows(scope.nearest_block)
       invariant every label: Text {
         @count(label)
             == (old self).count(label) + body[..index].sum(done => times_written(done, label))
@@ -85,8 +99,12 @@ fn Labels.add_all<Action: Owned + Copy>(edit self, statement: Statement<Action>,
 }
 
 fn Labels.add(edit self, label: Text, scope: Scope) {
+  proved require @knows(scope.nearest_block)
+
   if not scope.is_named { fail ScriptError.label_without_name(label) }
   if @nearest_blocks.has(label) { fail ScriptError.duplicate_label(label) }
+  @all_blocks =
+    proof_only(@all_blocks.with_entry(label, Nesting { blocks: @starting_at(scope.nearest_block) }))
   @nearest_blocks[label] = scope.nearest_block
 }
 
@@ -101,4 +119,17 @@ fn Scope.inside(self, block_label: Text?, in_cleanup: Bool) -> Scope {
 
 spec fn Labels.count(self, label: Text) -> Int {
   if @nearest_blocks.has(label) { 1 } else { 0 }
+}
+
+pub spec fn Labels.around(self, label: Text) -> [Block] {
+  if @all_blocks.get(label) is some(nesting) { nesting.blocks } else { [] }
+}
+
+// A block and those around it.
+spec fn Labels.starting_at(self, nearest: Block?) -> [Block] {
+  if nearest is some(block) { [block] + @around(block.label) } else { [] }
+}
+
+spec fn Labels.knows(self, nearest: Block?) -> Bool {
+  if nearest is some(block) { @nearest_blocks.has(block.label) } else { true }
 }

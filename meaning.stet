@@ -192,6 +192,17 @@ pub spec fn is_closed<Action: Owned + Copy>(states: [State<Action>]) -> Bool {
 
 pub spec data Future { replies: List<Reply> }
 
+// Whether some replies lead from one place to the other.
+pub spec fn can_reach<Action: Owned + Copy>(
+  states: [State<Action>],
+  from: Target,
+  to: Target,
+) -> Bool {
+  opaque
+
+  any future: Future { reached(states, from, future.replies) == to }
+}
+
 // Whether some replies lead from here to a step that reads the variable, before it's written.
 pub spec fn may_read<Action: Owned + Copy>(
   states: [State<Action>],

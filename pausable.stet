@@ -52,7 +52,7 @@ pub type Machine<Action: Owned + Copy> {
   pauses: Frozen<LabeledPauses>,
 }
   claim is_closed(@states) and is_target(@states, @entry)
-  claim saves_are_exact(@states)
+  claim saves_are_exact(@states) and reach.lists_pauses(@pauses, @states, @entry)
   claim every state in @states.value { state.saves.all_distinct(name => name) }
   claim every name: Text {
     if may_read(@states, @entry, name) { @inputs.has(name) }
@@ -172,6 +172,11 @@ pub fn compile<Action: Owned + Copy>(
     })
   }
 
+  prove every wanted: fragments.PauseCopy { fragments.count_copies(whole.nodes, wanted) <= 1 } by {
+    prove not faults.has_label_fault(script, name is not none, :duplicate_label(wanted.label))
+  }
+
+  proof tells_copies_apart(states, whole.nodes)
   pauses = reach.labeled_pauses(states, entry)
   Machine {
     name,

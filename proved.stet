@@ -4,10 +4,11 @@
 import ./cleanups
 import ./faults
 import ./marks { Mark, Place }
-import ./meaning { Reply, agrees, may_read, reached }
+import ./meaning { Future, Reply, agrees, can_reach, may_read, reached }
 import ./liveness
 import ./pausable { Machine, Request, State, Statement, Stepper, assigned }
 import ./pausable { differ_only_in_actions, hash_of, outlines }
+import ./reach
 
 pub type Call = advance(List<Int>) | decide(Bool) | cancel | give_up
 
@@ -183,18 +184,29 @@ proof fn forgets_the_old_value(
 }
 
 // A run that's saved and restored at each pause makes the same requests, with the same values, as
-// one that never is. No save or restore is refused.
-pub fn saving_changes_nothing(machine: Machine<Int>, inputs: [Int], calls: [Call]) -> Bool {
+// one that never is. No save or restore is refused, and fallbacks make no difference.
+pub fn saving_changes_nothing(
+  machine: Machine<Int>,
+  inputs: [Int],
+  calls: [Call],
+  fallbacks: Map<Text, Int>,
+) -> Bool {
   claim succeeds and result
 
   var kept: Run = machine.start(inputs) catch _ { return true }
   var restored = copy kept
+  proof reach.is_a_way_there(machine.states, machine.entry, Future { replies: [] })
   for call in calls {
     invariant are_alike(machine, kept, restored)
+      and can_reach(machine.states, machine.entry, kept.at)
 
-    if restored.request() is :pause(_) { restored = machine.restore(restored.save()) }
+    if restored.request() is :pause(_) { restored = machine.restore(restored.save(), fallbacks) }
     spec kept_before = kept
     spec restored_before = restored
+    proof if kept.at is :state(number) {
+      reach.reaches_further(machine.states, machine.entry, number, reply_of(call))
+    }
+
     make(edit kept, call) catch _ { continue }
     make(edit restored, call)
     proof stay_alike(machine, kept_before, restored_before, kept, restored, call)

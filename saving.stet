@@ -65,6 +65,10 @@ pub fn Stepper.save(self) -> Saved<Value> fails StepError {
     result.name == @name and result.shape == @shape and @at == :state(result.state)
   }
 
+  claim if succeeds {
+    is_position_of(result.position, @states[result.state], @labels)
+  }
+
   claim if succeeds { result.variables.size <= @states[result.state].saves.size }
   claim if succeeds {
     every name: Text {
@@ -97,17 +101,38 @@ pub fn Machine.restore<Action: Owned + Copy, Value: Owned + Copy>(
   take saved: Saved<Value>,
   fallbacks: Map<Text, Value> = Map(),
 ) -> Stepper<Action, Value> fails RestoreError {
-  claim if (old saved).position is none {
-    succeeds == @fits(old saved)
-      and (fails :different_name) == not @answers_to((old saved).name)
-      and (fails :different_script)
-        == (@answers_to((old saved).name) and (old saved).shape != @shape)
+  spec given = old saved
+  claim succeeds == @fits(given, fallbacks)
+  claim (fails :different_name) == not @answers_to(given)
+  claim if succeeds { result.is_run_of(self) }
+
+  // A save with no label goes by shape and state number.
+  claim (fails :different_script)
+    == (given.position is none and @answers_to(given) and given.shape != @shape)
+  claim if succeeds and given.position is none {
+    result.at == :state(given.state)
+      and every name: Text { identical(result.value(name), given.variables.get(name)) }
   }
 
-  claim if succeeds { result.is_run_of(self) }
-  claim if succeeds and (old saved).position is none {
-    result.at == :state((old saved).state) and every name: Text {
-      identical(result.value(name), (old saved).variables.get(name))
+  // One with a label is refused for the first reason that applies.
+  claim if given.position is some(position) and @answers_to(given) and fails RestoreError(reason) {
+    if @position_fault(position) is some(fault) {
+      reason == fault
+    } else {
+      reason is :missing_variables(names) and any number in 0..@states.size {
+        @is_at(number, position)
+          and are_missing(names, @states[number].saves, given.variables, fallbacks)
+      }
+    }
+  }
+
+  // Or else it's where a run can be waiting, with just the variables that are needed there.
+  claim if succeeds and given.position is some(position) {
+    result.at is :state(number) and @is_at(number, position) and every name: Text {
+      identical(
+        result.value(name),
+        carried_value(name, @states[number].saves, given.variables, fallbacks),
+      )
     }
   }
 
@@ -131,6 +156,14 @@ pub fn Machine.restore<Action: Owned + Copy, Value: Owned + Copy>(
 }
 
 fn Machine.state_at(self, position: Position) -> Size fails RestoreError {
+  claim fails == (@position_fault(position) is not none)
+  claim if fails RestoreError(reason) { @position_fault(position) == reason }
+  claim if succeeds {
+    @is_at(result, position) and every number in 0..@states.size {
+      if @is_at(number, position) { number == result }
+    }
+  }
+
   copies = @pauses.get(position.label) else fail :no_such_pause(position.label)
   if position.blocks != @labels.blocks_around(position.label) { fail :different_blocks }
   copies.get(position.ways_out) else fail :different_way_out
@@ -142,8 +175,25 @@ fn carried_over<Value: Owned + Copy>(
   saved: Map<Text, Value>,
   fallbacks: Map<Text, Value>,
 ) -> Map<Text, Value> fails RestoreError {
+  claim succeeds == every name in names { saved.has(name) or fallbacks.has(name) }
+  claim if fails RestoreError(reason) {
+    reason is :missing_variables(missing) and are_missing(missing, names, saved, fallbacks)
+  }
+
+  claim if succeeds {
+    every name: Text {
+      identical(result.get(name), carried_value(name, names, saved, fallbacks))
+    }
+  }
+
   var variables = Map<Text, Value>(), missing = List<Text>()
-  for name in names {
+  for index, name in names {
+    invariant every other: Text {
+      identical(variables.get(other), carried_value(other, names[..index], saved, fallbacks))
+        and missing.has(other)
+          == (names[..index].has(other) and not saved.has(other) and not fallbacks.has(other))
+    }
+
     if (saved.get(name) else fallbacks.get(name)) is some(value) {
       variables[name] = value
     } else {
@@ -160,6 +210,10 @@ fn Machine.resume<Action: Owned + Copy, Value: Owned + Copy>(
   number: Size,
   take variables: Map<Text, Value>,
 ) -> Stepper<Action, Value> {
+  proved require number < @states.size
+  proved require every name in @states[number].saves { variables.has(name) }
+  proved require @states[number].step.kind is :pause
+
   Stepper {
     name: @name,
     states: @states,
@@ -170,18 +224,86 @@ fn Machine.resume<Action: Owned + Copy, Value: Owned + Copy>(
   }
 }
 
-// A save with no name may have been made before its script had one.
-pub spec fn Machine.answers_to(self, name: Text?) -> Bool { name is none or name == @name }
+internal spec fn is_position_of<Action: Owned + Copy>(
+  position: Position?,
+  state: State<Action>,
+  script_labels: Labels,
+) -> Bool {
+  given = position else return state.step.label is none
+  state.step.label == given.label
+    and given.blocks == script_labels.around(given.label)
+    and given.ways_out == state.ways_out
+}
+
+// A save with no name and no label may have been made before its script had a name.
+pub spec fn Machine.answers_to<Action: Owned + Copy, Value: Owned + Copy>(
+  self,
+  saved: Saved<Value>,
+) -> Bool {
+  saved.name == @name or (saved.name is none and saved.position is none)
+}
 
 pub spec fn Machine.fits<Action: Owned + Copy, Value: Owned + Copy>(
   self,
   saved: Saved<Value>,
+  fallbacks: Map<Text, Value>,
 ) -> Bool {
+  if not @answers_to(saved) { return false }
+  if saved.position is some(position) {
+    return any number in 0..@states.size {
+      @is_at(number, position)
+        and every name in @states[number].saves { saved.variables.has(name) or fallbacks.has(name) }
+    }
+  }
+
   state = @states.get(saved.state) else return false
-  @answers_to(saved.name)
-    and saved.shape == @shape
+  saved.shape == @shape
     and state.step.kind is :pause
     and every name: Text { saved.variables.has(name) == state.saves.has(name) }
+}
+
+pub spec fn Machine.blocks_around(self, label: Text) -> [Block] { @labels.around(label) }
+
+// Whether a run can be waiting at this state, and then has this position.
+pub spec fn Machine.is_at(self, number: Size, position: Position) -> Bool {
+  reach.waits_at(@states, @entry, number, position.label)
+    and @blocks_around(position.label) == position.blocks
+    and @states[number].ways_out == position.ways_out
+}
+
+pub spec fn Machine.position_fault(self, position: Position) -> RestoreError? {
+  if not any number in 0..@states.size { reach.waits_at(@states, @entry, number, position.label) } {
+    return :no_such_pause(position.label)
+  }
+
+  if @blocks_around(position.label) != position.blocks { return :different_blocks }
+  if any number in 0..@states.size { @is_at(number, position) } { none } else { :different_way_out }
+}
+
+pub spec fn carried_value<Value: Owned + Copy>(
+  name: Text,
+  kept: [Text],
+  saved: Map<Text, Value>,
+  fallbacks: Map<Text, Value>,
+) -> Value? {
+  if not kept.has(name) {
+    none
+  } else if saved.has(name) {
+    saved.get(name)
+  } else {
+    fallbacks.get(name)
+  }
+}
+
+pub spec fn are_missing<Value: Owned + Copy>(
+  names: [Text],
+  kept: [Text],
+  saved: Map<Text, Value>,
+  fallbacks: Map<Text, Value>,
+) -> Bool {
+  names.is_sorted() and every name: Text {
+    names.has(name) == (kept.has(name) and not saved.has(name) and not fallbacks.has(name))
+  }
 }
 
 // Hashes all but the actions, so that a script's wording can change without spoiling its saves.

@@ -13,6 +13,7 @@ spec fn stands_for(target: Target, link: Link) -> Bool {
 
 spec fn is_state_of<Action: Owned + Copy>(state: State<Action>, node: Node<Action>) -> Bool {
   identical(state.step, node.step)
+    and state.ways_out == fragments.ways_of(node)
     and stands_for(state.next, node.next)
     and stands_for(state.if_false, node.if_false)
     and stands_for(state.on_cancel, node.on_cancel)
@@ -52,6 +53,29 @@ proof fn states_follow_nodes<Action: Owned + Copy>(
       fragments.follow(nodes[number], link, input),
       input.from(input.at + 1),
     )
+  }
+}
+
+proof fn tells_copies_apart<Action: Owned + Copy>(states: [State<Action>], nodes: [Node<Action>]) {
+  require are_states_of(states, nodes)
+  require every wanted: fragments.PauseCopy { fragments.count_copies(nodes, wanted) <= 1 }
+
+  claim reach.are_told_apart(states)
+
+  prove every first in 0..states.size {
+    every second in first + 1..states.size {
+      if states[first].step.label is some(label) and states[second].step.label == label {
+        states[first].ways_out != states[second].ways_out
+      }
+    }
+  } by {
+    if states[first].step.label is some(label)
+        and states[first].ways_out == states[second].ways_out {
+      fragments.counts_two(nodes, first, second, fragments.PauseCopy {
+        label,
+        ways_out: states[first].ways_out,
+      })
+    }
   }
 }
 
