@@ -28,9 +28,10 @@ pub spec fn Input.for_cleanup(self, at: Int) -> Input {
   Input { ..self, at, in_cleanup: true }
 }
 
-// `next` is the position of the first reply that wasn't used.
+// `next` is the position of the first reply that wasn't used. For a labeled pause, `ways_out` says
+// why each cleanup around it is running, innermost first.
 pub spec type Outcome<Action: Owned + Copy> =
-  | waiting(Step<Action>)
+  | waiting(step: Step<Action>, ways_out: List<Exit>)
   | left(exit: Exit, next: Int)
   | stuck
 
@@ -94,7 +95,7 @@ pub spec fn ask<Action: Owned + Copy>(step: Step<Action>, input: Input) -> Outco
   claim if result is :left(_, next) { input.at < next <= input.replies.size }
   claim if result is :left(exit, _) { exit == :end or exit == :cancel }
 
-  if input.remaining() == 0 { return :waiting(step) }
+  if input.remaining() == 0 { return :waiting(step, []) }
   match input.replies[input.at] {
     :yes | :no => :left(:end, input.at + 1)
     :cancel if input.in_cleanup => ask(step, input.from(input.at + 1))
@@ -109,9 +110,18 @@ pub spec fn after_cleanup<Action: Owned + Copy>(
   cleanup: Outcome<Action>,
   input: Input,
 ) -> Outcome<Action> {
-  :left(:end, next) = cleanup else return cleanup
+  match cleanup {
+    :left(:end, next) => :left(way_out(exit, input, next), next)
+    :waiting(step, inner) if step.label is not none =>
+      :waiting(step, inner + [way_out(exit, input, input.replies.size)])
+    else => cleanup
+  }
+}
+
+// The way out of a cleanup that began at `input`, once it has had the replies before `next`.
+pub spec fn way_out(exit: Exit, input: Input, next: Int) -> Exit {
   was_canceled = any at, reply in input.replies { input.at <= at < next and reply is :cancel }
-  :left(if was_canceled and not input.in_cleanup { :cancel } else { exit }, next)
+  if was_canceled and not input.in_cleanup { :cancel } else { exit }
 }
 
 // Counts a tree's statements, to show that a recursion over it ends.
@@ -167,9 +177,10 @@ pub spec fn shows<Action: Owned + Copy>(
   outcome: Outcome<Action>,
 ) -> Bool {
   match outcome {
-    :waiting(step) => target is :state(number)
+    :waiting(step, ways_out) => target is :state(number)
       and number < states.size
       and identical(states[number].step.value, step)
+      and states[number].ways_out == ways_out
     :left(:end, _) | :left(:finish, _) => target is :finished
     :left(:cancel, _) => target is :canceled
     :left(:leave(_), _) | :left(:again(_), _) | :stuck => false

@@ -20,7 +20,7 @@ pub spec fn walk<Action: Owned + Copy>(
     :exit(exit) => :left(exit, input.at)
     :node(number) => {
       node = nodes.get(number) else return :stuck
-      if input.remaining() == 0 { return :waiting(node.step.value) }
+      if input.remaining() == 0 { return :waiting(node.step.value, ways_of(node)) }
       walk(nodes, follow(node, link, input), input.from(input.at + 1))
     }
   }
@@ -117,6 +117,7 @@ spec fn Placement.moves_node<Action: Owned + Copy>(
   to: Node<Action>,
 ) -> Bool {
   identical(to.step, from.step)
+    and @notes_way_out(from, to)
     and @moves(from.next, to.next)
     and @moves(from.if_false, to.if_false)
     and @moves(from.on_give_up, to.on_give_up)
@@ -126,6 +127,9 @@ spec fn Placement.moves_node<Action: Owned + Copy>(
       @moves(from.on_cancel, to.on_cancel)
     }
 }
+
+// Whether it's for anything but a copy of a cleanup.
+spec fn Placement.is_plain(self) -> Bool { @canceled_copy is none and @way_out is none }
 
 spec fn Placement.puts<Action: Owned + Copy>(
   self,
@@ -147,7 +151,7 @@ proof fn runs_in_place<Action: Owned + Copy>(
 ) {
   require links_are_inside(part, part.size), is_inside(from, part.size)
   require placement.puts(part, nodes), placement.moves(from, to)
-  require input.in_cleanup or placement.canceled_copy is none
+  require placement.is_plain()
   decreases input.remaining()
 
   spec alone = walk(part, from, input)
@@ -188,7 +192,7 @@ proof fn chains<Action: Owned + Copy>(
 ) {
   require first.is_sound(), second.is_sound()
   require early.puts(first.nodes, whole.nodes), late.puts(second.nodes, whole.nodes)
-  require early.canceled_copy is none, late.canceled_copy is none, late.routes.size == 0
+  require early.is_plain(), late.is_plain(), late.routes.size == 0
   require early.moves(first.entry, whole.entry), late.moves(second.entry, early.route(:end))
   require early.routes.size == 1, early.routes[0].exit == :end
 
@@ -232,6 +236,7 @@ proof fn plays_by_halves<Action: Owned + Copy>(
 
 spec fn is_new_node<Action: Owned + Copy>(node: Node<Action>, step: Step<Action>) -> Bool {
   identical(node.step.value, step)
+    and node.copied_for is none
     and node.on_cancel == :exit(:cancel)
     and node.on_give_up == :exit(:cancel)
 }
@@ -284,8 +289,8 @@ proof fn forks<Action: Owned + Copy>(
   require if_true.is_sound(), if_false.is_sound(), nodes.size > 0, is_new_node(nodes[0], test)
   require early.puts(if_true.nodes, nodes), late.puts(if_false.nodes, nodes)
   require early.moves(if_true.entry, nodes[0].next), late.moves(if_false.entry, nodes[0].if_false)
-  require early.canceled_copy is none, early.routes.size == 0
-  require late.canceled_copy is none, late.routes.size == 0
+  require early.is_plain(), early.routes.size == 0
+  require late.is_plain(), late.routes.size == 0
 
   claim identical(walk(nodes, :node(0), input), run_fork(test, if_true, if_false, input))
 
@@ -353,6 +358,7 @@ spec fn Placement.is_cleanup_for(self, exit: Exit, canceled_copy: Int) -> Bool {
   @routes.size == 1
     and @routes[0].exit == :end
     and @routes[0].to == :exit(exit)
+    and @way_out == exit
     and @canceled_copy is some(offset)
     and offset == canceled_copy
 }
@@ -405,7 +411,7 @@ proof fn protects<Action: Owned + Copy>(
     is_listed(body.entry, exits)
   require inner.puts(body.nodes, whole.nodes),
     inner.moves(body.entry, whole.entry),
-    inner.canceled_copy is none
+    inner.is_plain()
   require exits.size > 0, copies.size == exits.size, inner.routes.size == exits.size
   require exits[exits.size - 1] == :cancel
   require every index, placement in copies {
