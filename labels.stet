@@ -2,6 +2,7 @@
 // labels that can't be reached too.
 
 import ./faults { has_label_fault, is_in_unlabeled_block, times_written }
+import ./meaning { has_pause_in }
 import ./pausable { Block, ScriptError, Statement }
 
 // Each label has just the nearest block around it, so that deep blocks take little memory.
@@ -13,7 +14,7 @@ pub type Labels {
     @around(label) == @starting_at(nearest) and @knows(nearest)
   }
 
-spec data Nesting { blocks: List<Block> }
+pub spec data Nesting { blocks: List<Block> }
 
 // Where a statement is. Inside an unlabeled block, no pause may have a label, however deep it is.
 type Scope { is_named: Bool, in_unlabeled_block: Bool = false, nearest_block: Block? = none }
@@ -24,6 +25,13 @@ pub fn Labels.of<Action: Owned + Copy>(script: Statement<Action>, is_named: Bool
   }
 
   claim if fails ScriptError(fault) { has_label_fault(script, is_named, fault) }
+  claim if succeeds {
+    every label: Text {
+      every nesting: Nesting {
+        if has_pause_in(script, label, nesting.blocks) { result.around(label) == nesting.blocks }
+      }
+    }
+  }
 
   var labels = Labels {}
   labels.add_all(script, Scope { is_named })
@@ -65,6 +73,10 @@ fn Labels.add_all<Action: Owned + Copy>(edit self, statement: Statement<Action>,
     }
   }
 
+  claim if succeeds {
+    @keeps(old self) and @has_pauses_of(statement, (old self).starting_at(scope.nearest_block))
+  }
+
   match statement {
     :act(_, _, _) | :pause(_, _, none) | :leave(_) | :again(_) | :finish => {}
     :pause(_, _, some(label)) => {
@@ -73,7 +85,11 @@ fn Labels.add_all<Action: Owned + Copy>(edit self, statement: Statement<Action>,
     }
     // allow(deep-input): `compile` has refused a tree that's deeper than `max_depth`.
     :sequence(body) => for index, inner in body {
-      invariant @knows(scope.nearest_block)
+      invariant @knows(scope.nearest_block) and @keeps(old self)
+      invariant every done in body[..index] {
+        @has_pauses_of(done, (old self).starting_at(scope.nearest_block))
+      }
+
       invariant every label: Text {
         @count(label)
             == (old self).count(label) + body[..index].sum(done => times_written(done, label))
@@ -132,4 +148,27 @@ spec fn Labels.starting_at(self, nearest: Block?) -> [Block] {
 
 spec fn Labels.knows(self, nearest: Block?) -> Bool {
   if nearest is some(block) { @nearest_blocks.has(block.label) } else { true }
+}
+
+spec fn Labels.keeps(self, earlier: Labels) -> Bool {
+  every label: Text {
+    if earlier.nearest_blocks.has(label) {
+      @nearest_blocks.has(label) and @around(label) == earlier.around(label)
+    }
+  }
+}
+
+// Whether each labeled pause has its blocks within the statement, and then those `outside` it.
+spec fn Labels.has_pauses_of<Action: Owned + Copy>(
+  self,
+  statement: Statement<Action>,
+  outside: [Block],
+) -> Bool {
+  every label: Text {
+    every nesting: Nesting {
+      if has_pause_in(statement, label, nesting.blocks) {
+        @nearest_blocks.has(label) and @around(label) == nesting.blocks + outside
+      }
+    }
+  }
 }

@@ -5,7 +5,7 @@
 // for every list of replies ask for the same steps in the same order.
 
 import ./fragments { Exit }
-import ./pausable { State, Statement, Step, Target }
+import ./pausable { Block, State, Statement, Step, Target }
 
 // `yes` and `no` answer a test. For an action or a pause, both mean that it's done.
 pub type Reply = yes | no | cancel | give_up
@@ -122,6 +122,33 @@ pub spec fn after_cleanup<Action: Owned + Copy>(
 pub spec fn way_out(exit: Exit, input: Input, next: Int) -> Exit {
   was_canceled = any at, reply in input.replies { input.at <= at < next and reply is :cancel }
   if was_canceled and not input.in_cleanup { :cancel } else { exit }
+}
+
+// Whether a statement has a pause with this label, inside just these blocks, innermost first.
+pub spec fn has_pause_in<Action: Owned + Copy>(
+  statement: Statement<Action>,
+  label: Text,
+  blocks: [Block],
+) -> Bool {
+  decreases weight(statement)
+
+  match statement {
+    :act(_, _, _) | :leave(_) | :again(_) | :finish => false
+    :pause(_, _, own) => own == label and blocks.size == 0
+    :sequence(body) => any inner in body { has_pause_in(inner, label, blocks) }
+    :branch(_, _, if_true, if_false) =>
+      has_pause_in(if_true, label, blocks) or has_pause_in(if_false, label, blocks)
+    :repeat(_, body) => has_pause_in(body, label, blocks)
+    :protect(body, cleanup, own) => {
+      outermost = blocks.last() else return false
+      own == outermost.label
+        and if outermost.in_cleanup {
+          has_pause_in(cleanup, label, blocks[..blocks.size - 1])
+        } else {
+          has_pause_in(body, label, blocks[..blocks.size - 1])
+        }
+    }
+  }
 }
 
 // Counts a tree's statements, to show that a recursion over it ends.

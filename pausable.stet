@@ -10,7 +10,7 @@ import ./faults {
   has_fault, is_over_limit, is_written_at, needs_input, reads_unwritten, step_after,
 }
 import ./fragments { Link, Node }
-import ./labels { Labels }
+import ./labels { Labels, Nesting }
 import ./liveness
 import ./meaning { Future, Input, Reply, after, agrees, is_closed, is_target, leads_to_read }
 import ./meaning { may_read, overwrites, play, reached, saves_are_exact, shows }
@@ -124,6 +124,15 @@ pub fn compile<Action: Owned + Copy>(
   }
 
   claim if succeeds { result.shape == hash_of(result.states).hex(16) }
+  claim if succeeds {
+    every label: Text {
+      every nesting: Nesting {
+        if meaning.has_pause_in(script, label, nesting.blocks) {
+          result.blocks_around(label) == nesting.blocks
+        }
+      }
+    }
+  }
 
   if not script.is_within(max_depth) { fail :too_deep(max_depth) }
   script_labels = Labels.of(script, name is not none)
