@@ -13,7 +13,7 @@ import ./fragments { Link, Node }
 import ./labels { Labels, Nesting }
 import ./liveness
 import ./meaning { Future, Input, Reply, after, agrees, is_closed, is_target, leads_to_read }
-import ./meaning { may_read, overwrites, play, reached, saves_are_exact, shows }
+import ./meaning { can_reach, may_read, overwrites, play, reached, saves_are_exact, shows }
 import ./reach { LabeledPauses }
 
 // Where a script goes from a state.

@@ -220,3 +220,45 @@ pub fn saving_changes_nothing(
 
   kept.request() == restored.request()
 }
+
+// A run that's at a pause is saved, and restored by an edited script. That's refused exactly when
+// `check_edit` counts its state as spoiled, and then the report says so. If it's accepted at a
+// labeled pause, then a run of the edited script can be waiting there, in the same blocks and
+// cleanups.
+pub fn the_check_foretells(
+  earlier: Machine<Int>,
+  edited: Machine<Int>,
+  run: Stepper<Int, Int>,
+  number: Size,
+  fallbacks: Map<Text, Int>,
+) -> ProofOnly<Bool> {
+  proved require run.is_run_of(earlier) and run.at == :state(number)
+  proved require can_reach(earlier.states, earlier.entry, run.at)
+  claim if succeeds { result }
+
+  saved = run.save()
+  names = fallbacks.keys()
+  report = pausable.check_edit(earlier, edited, names)
+  from = earlier.states[number]
+  spec is_spoiled = edited.spoils(earlier, number, names)
+  proof pausable.fits_by_names(edited, earlier, number, saved, fallbacks, names)
+  restored = edited.restore(saved, fallbacks) catch _ {
+    return proof_only(
+      is_spoiled
+        and if from.step.label is some(label) {
+          report.lists(label)
+        } else {
+          report.refuses_unlabeled
+        }
+    )
+  }
+
+  label = from.step.label else return proof_only(not is_spoiled)
+  proof_only(
+    not is_spoiled
+      and restored.at is :state(to)
+      and reach.waits_at(edited.states, edited.entry, to, label)
+      and edited.blocks_around(label) == earlier.blocks_around(label)
+      and edited.states[to].ways_out == from.ways_out
+  )
+}
