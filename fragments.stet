@@ -530,8 +530,6 @@ fn Fragment.placed(self, placement: Placement) -> List<Node<Action>> {
   claim every number, node in @nodes { placement.moves_node(node, number, result[number]) }
   claim every wanted: PauseCopy {
     count_copies(result, wanted) == placement.count_placed(@nodes, wanted)
-  } by {
-    counts_placed(placement, @nodes, result, wanted)
   }
 
   List.filled_by(@nodes.size, number => placement.node(@nodes[number], number))

@@ -38,12 +38,13 @@ pub fn reached_states<Action: Owned + Copy>(states: [State<Action>], entry: Targ
     result[number] == can_reach(states, entry, :state(number))
   }
 
-  proof is_a_way_there(states, entry, Future { replies: [] })
   var is_reached = List.filled(states.size, false), pending: List<Target> = [entry]
   while pending.pop() is some(target) {
     invariant links_are_followed(states, is_reached, pending)
     invariant is_marked(is_reached, entry) or pending.has(entry)
     invariant every each in pending { is_target(states, each) and can_reach(states, entry, each) }
+
+    // The first two say that nothing is missed, and the last two that nothing else is marked.
     invariant every each in 0..states.size {
       if is_reached[each] { can_reach(states, entry, :state(each)) }
     }

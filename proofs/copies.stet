@@ -47,23 +47,6 @@ spec fn Placement.count_placed<Action: Owned + Copy>(
   if wanted.ways_out.last() == exit { count_copies(part, wanted.inner()) } else { 0 }
 }
 
-proof fn counts_placed<Action: Owned + Copy>(
-  placement: Placement,
-  part: [Node<Action>],
-  moved: [Node<Action>],
-  wanted: PauseCopy,
-) {
-  require moved.size == part.size,
-    every number, node in part { placement.notes_way_out(node, moved[number]) }
-  decreases part.size
-
-  claim count_copies(moved, wanted) == placement.count_placed(part, wanted)
-
-  if part.size > 0 {
-    counts_placed(placement, part[..part.size - 1], moved[..part.size - 1], wanted)
-  }
-}
-
 proof fn counts_joined<Action: Owned + Copy>(first: [Node<Action>], second: [Node<Action>]) {
   claim every wanted: PauseCopy {
     count_copies(first + second, wanted)
@@ -82,6 +65,4 @@ pub proof fn counts_two<Action: Owned + Copy>(
     is_copy(nodes[second], wanted)
 
   claim count_copies(nodes, wanted) >= 2
-
-  prove count_copies(nodes[..second], wanted) >= 1 and count_copies(nodes[second..], wanted) >= 1
 }

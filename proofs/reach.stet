@@ -41,13 +41,11 @@ pub proof fn reaches_further<Action: Owned + Copy>(
   spec next = after(states[number], reply)
   claim can_reach(states, entry, next)
 
-  unfold can_reach(states, entry, :state(number))
   prove every future: Future {
     if reached(states, entry, future.replies) == :state(number) { can_reach(states, entry, next) }
   } by {
     replies = future.replies + [reply]
     pausable.reaches_next(states, entry, replies, future.replies.size)
-    is_a_way_there(states, entry, Future { replies })
   }
 }
 
