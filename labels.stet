@@ -40,10 +40,12 @@ pub fn Labels.of<Action: Owned + Copy>(script: Statement<Action>, is_named: Bool
 
 // Returns the blocks around one of the script's labeled pauses, innermost first.
 pub fn Labels.blocks_around(self, label: Text) -> List<Block> {
+  claim terminates
   claim result == @around(label)
 
   var blocks = List<Block>(), next = @nearest_blocks[label]
   while next is some(block) {
+    decreases @starting_at(next).size
     invariant @knows(next) and blocks + @starting_at(next) == @around(label)
 
     blocks.push(block)

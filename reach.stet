@@ -33,6 +33,7 @@ pub fn labeled_pauses<Action: Owned + Copy>(
 // Says for each state whether some replies lead to it.
 pub fn reached_states<Action: Owned + Copy>(states: [State<Action>], entry: Target) -> List<Bool> {
   proved require is_closed(states) and is_target(states, entry)
+  claim terminates
   claim result.size == states.size
   claim every number in 0..states.size {
     result[number] == can_reach(states, entry, :state(number))
@@ -40,11 +41,13 @@ pub fn reached_states<Action: Owned + Copy>(states: [State<Action>], entry: Targ
 
   var is_reached = List.filled(states.size, false), pending: List<Target> = [entry]
   while pending.pop() is some(target) {
+    decreases (is_reached.count(is_done => not is_done), pending.size)
     invariant links_are_followed(states, is_reached, pending)
     invariant is_marked(is_reached, entry) or pending.has(entry)
     invariant every each in pending { is_target(states, each) and can_reach(states, entry, each) }
 
-    // The first two say that nothing is missed, and the last two that nothing else is marked.
+    // The first two invariants say that nothing is missed, and the last two that nothing else is
+    // marked.
     invariant every each in 0..states.size {
       if is_reached[each] { can_reach(states, entry, :state(each)) }
     }
