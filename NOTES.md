@@ -1,7 +1,10 @@
 # Notes
 
 ## Open questions
-None.
+- **Does rule 7 hold for a save with no label?** Only as far as the shape can tell. The ticket has those
+  go by shape and state number as before, so if two like blocks are swapped, such a save resumes in the
+  other one, and owes its cleanup. Refusing it would take the blocks' labels in every save of a named
+  script.
 
 ## Rules that must always hold
 1. The stepper asks for the same actions, in the same order, as the script would.
