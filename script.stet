@@ -146,6 +146,8 @@ pub fn protect<Action: Owned + Copy>(
     identical(play(result, input), play_finally(old body, old cleanup, input))
   }
 
+  claim result is :protect(_, _, own) and own == old label
+
   :protect(:sequence(body), :sequence(cleanup), label)
 }
 
