@@ -1,13 +1,18 @@
 # Notes
 
 ## Open questions
-- **Does rule 7 hold for a save with no label?** Only as far as the shape can tell. The ticket has those
-  go by shape and state number as before, so if two like blocks are swapped, such a save resumes in the
-  other one, and owes its cleanup. Refusing it would take the blocks' labels in every save of a named
-  script.
+- **Should a run be sent into or out of a block?** The ticket doesn't say, so rule 2 decides, and it's
+  refused. Going out would skip a cleanup that's owed. Going in would owe one for a thing that was never
+  acquired, or was released already.
+- **Should going back work when it needs a variable that the run's pause no longer keeps?** It's
+  refused, even if the run was never saved and still holds the value. A restored run wouldn't have it,
+  rule 4 has the two act alike, and rule 3 and the ticket rule out saving more.
+- **Should a run be sent within one cleanup?** It's allowed, since the cleanup still begins once and
+  runs to its end. But its steps between the two pauses are skipped or done again, like any others.
 
 ## Rules that must always hold
-1. The stepper asks for the same actions, in the same order, as the script would.
+1. The stepper asks for the same actions, in the same order, as the script would, apart from those that
+   the caller skips or repeats by sending the run to a pause.
 2. Every cleanup that I've entered runs exactly once, innermost first, however the script ends.
 3. A pause saves no variable that no later step could read.
 4. Restoring a save into the script that made it changes nothing: each later step reads the values
@@ -16,8 +21,11 @@
 6. A wrong call or a save that doesn't fit is refused, and leaves the run as it was.
 7. A save that's accepted after an edit resumes where a run of the edited script could itself be
    waiting. It owes the cleanups of just the blocks that it had entered, and each runs once, innermost
-   first.
+   first. A save with no label is checked only as far as its name and shape can tell.
 8. The check before a release lists a pause exactly when some save made there would be refused.
+9. A run that's been sent to a pause carries on from there as the script is written.
+10. A run that's never sent anywhere makes the same requests and saves as it did before runs could be
+    sent, and stored saves are still restored.
 
 ## Other rules
 **Scripts**
@@ -28,7 +36,7 @@
   or `compile` says that the cleanup may read it before it's written.
 - A step "may read" a variable if some series of replies leads to a read before the next write. The
   package can't see inside a test, so it takes both answers as possible, and a cancel too. The same
-  goes for whether a run can reach a pause.
+  goes for whether a run can reach a pause. Sending a run to a pause counts for neither.
 - If `writes` or `inputs` has a name twice, the later value is kept.
 - Steps that can't be reached get no states, and their variables and loop names aren't checked. An
   empty loop, too many states, too much depth, a cleanup that would reach an exit out of it, or a
@@ -73,3 +81,12 @@
 - The check before a release lists each labeled pause once, sorted by label, with the earliest reason
   that any of its saves would get, or all the variables that any of them lacks. It says that unlabeled
   saves would be refused only if a run of the old script can reach an unlabeled pause.
+
+**Sending a run to a pause**
+- A run at any pause can be sent to a labeled one, where it waits with the values that it had. The pause
+  that it leaves writes nothing, no step is performed, and nothing is undone. Sending it to the pause
+  where it's waiting changes nothing.
+- It's refused for the first of these that applies: the run has ended, it's at an action or a test, no
+  reachable pause has that label, the two pauses aren't in the same bodies and cleanups, and the named
+  pause keeps variables that the run's own doesn't, which are all named, sorted.
+- In a cleanup the run keeps its ways out, so a waiting cancel still takes effect.
