@@ -7,12 +7,21 @@ part proofs/fragments, proofs/exits, proofs/copies
 import ./faults { has_bad_part, is_empty_loop, is_over_limit, may_exit, may_exit_all, no_replies }
 import ./faults { most_states, times_written, ways_out }
 import ./meaning { Input, Outcome, after_cleanup, ask, play, play_all, weight }
-import ./pausable { ScriptError, Statement, Step }
+import ./pausable { Block, ScriptError, Statement, Step }
 
 // How a statement is left. `end` is by running past its last step. Saves store these cases by name.
 pub type Exit = end | finish | cancel | leave(Text) | again(Text)
 
 pub type Link = node(Size) | exit(Exit)
+
+// The nearest block around a pause. No label is written twice, so a labeled block stands for all
+// those around it too.
+pub type Enclosure = no_block | unlabeled | labeled(Frozen<Block>)
+
+fn Enclosure.of(block_label: Text?, in_cleanup: Bool) -> Enclosure {
+  label = block_label else return :unlabeled
+  :labeled(Frozen.of(Block { label, in_cleanup }))
+}
 
 pub data Node<Action: Owned + Copy> {
   step: Frozen<Step<Action>>,
@@ -20,11 +29,13 @@ pub data Node<Action: Owned + Copy> {
   if_false: Link,
   on_cancel: Link,
   on_give_up: Link,
-  // Only a labeled pause in a cleanup has these. Nodes are moved often, so this is kept small.
+  enclosure: Enclosure = :no_block,
+  // Only a pause in a cleanup has these, if it or its block is labeled. Nodes are moved often, so
+  // this is kept small.
   copied_for: Frozen<List<Exit>>? = none,
 }
 
-// For a labeled pause, the exit that each cleanup around it was copied for, innermost first.
+// The exit that each cleanup around such a pause was copied for, innermost first.
 pub fn Node.ways_out(self) -> List<Exit> {
   if @copied_for is some(exits) { exits.value } else { [] }
 }
@@ -33,11 +44,13 @@ pub fn Node.ways_out(self) -> List<Exit> {
 pub data Fragment<Action: Owned + Copy> { entry: Link, nodes: List<Node<Action>> }
 
 // Where a fragment goes in a larger one: the number that its first node gets, and the links that
-// replace some of its exits. Its other exits stay open. A copy of a cleanup also has the offset of
-// the copy that ends in a cancel, and the way out of the block that it's for.
+// replace some of its exits. Its other exits stay open. A block's body or cleanup has an enclosure
+// for the pauses that have none yet. A copy of a cleanup also has the offset of the copy that ends
+// in a cancel, and the way out of the block that it's for.
 data Placement {
   offset: Size,
   routes: List<Route> = [],
+  enclosure: Enclosure = :no_block,
   canceled_copy: Size? = none,
   way_out: Exit? = none,
 }
@@ -111,7 +124,7 @@ pub fn flatten<Action: Owned + Copy>(
     :leave(name) => jump(:leave(name))
     :again(name) => jump(:again(name))
     :finish => jump(:finish)
-    :protect(body, cleanup, _) => {
+    :protect(body, cleanup, label) => {
       block = flatten(body, held, max_states)
       steps = flatten(cleanup, held + block.nodes.size, max_states)
       spec ways = ways_out(body)
@@ -121,7 +134,7 @@ pub fn flatten<Action: Owned + Copy>(
         faults.is_a_way_out(body, exit)
       }
 
-      protected(block, steps, max_states, proof_only(ways))
+      protected(block, steps, label, max_states, proof_only(ways))
     }
   }
 
@@ -383,6 +396,7 @@ fn looped<Action: Owned + Copy>(name: Text, body: Fragment<Action>) -> Fragment<
 fn protected<Action: Owned + Copy>(
   body: Fragment<Action>,
   cleanup: Fragment<Action>,
+  label: Text?,
   max_states: Int,
   ways: ProofOnly<[Exit]>,
 ) -> Fragment<Action> {
@@ -441,9 +455,11 @@ fn protected<Action: Owned + Copy>(
   canceled_copy = body.nodes.size + (exits.size - 1) * cleanup.nodes.size
   check_size(canceled_copy + cleanup.nodes.size, max_states)
 
+  in_cleanup = Enclosure.of(label, in_cleanup: true)
   copies = List.filled_by(exits.size, index => Placement {
     offset: body.nodes.size + index * cleanup.nodes.size,
     routes: [Route { exit: :end, to: :exit(exits[index]) }],
+    enclosure: in_cleanup,
     canceled_copy,
     way_out: exits[index],
   })
@@ -453,7 +469,7 @@ fn protected<Action: Owned + Copy>(
     to: copies[index].link(cleanup.entry),
   })
 
-  inner = Placement { offset: 0, routes }
+  inner = Placement { offset: 0, routes, enclosure: Enclosure.of(label, in_cleanup: false) }
   spec size = canceled_copy + cleanup.nodes.size
   prove every placement in copies { placement.offset + cleanup.nodes.size <= size }
   prove every route in inner.routes { is_inside(route.to, size) }
@@ -536,6 +552,8 @@ fn Fragment.placed(self, placement: Placement) -> List<Node<Action>> {
 }
 
 fn Placement.node<Action: Owned + Copy>(self, node: Node<Action>, number: Size) -> Node<Action> {
+  is_bare_pause = node.enclosure is :no_block and node.step.kind is :pause
+  enclosure = if is_bare_pause { @enclosure } else { node.enclosure }
   Node {
     step: node.step,
     next: @link(node.next),
@@ -547,7 +565,9 @@ fn Placement.node<Action: Owned + Copy>(self, node: Node<Action>, number: Size) 
       @link(node.on_cancel)
     },
     on_give_up: @link(node.on_give_up),
-    copied_for: if @way_out is some(exit) and node.step.label is not none {
+    enclosure,
+    copied_for: if @way_out is some(exit)
+        and (node.step.label is not none or enclosure is :labeled(_)) {
       Frozen.of(node.ways_out() + [exit])
     } else {
       node.copied_for

@@ -23,6 +23,9 @@ pub type Target = state(Size) | finished | canceled
 // covers giving up too.
 pub type WayOut = fragments.Exit
 
+// The nearest block around a pause: `no_block`, `unlabeled` or `labeled(block)`.
+pub type Enclosure = fragments.Enclosure
+
 // A place where a script waits for the caller to do one step. A test that's false leads to
 // `if_false`, and for other steps that's the same as `next`. Outside a cleanup, `on_cancel` is the
 // same as `on_give_up`.
@@ -34,9 +37,11 @@ pub data State<Action: Owned + Copy> {
   on_give_up: Target,
   // For a pause, the variables that a later step may read. It's empty for other steps.
   saves: List<Text> = [],
-  // For a labeled pause, why each cleanup that it's in is running, innermost first. That tells
-  // apart the copies of one pause. It's empty for other steps.
+  // For a pause that's labeled, or whose nearest block is, why each cleanup that it's in is
+  // running, innermost first. That tells apart the copies of one pause. It's empty for other steps.
   ways_out: List<WayOut> = [],
+  // It's `no_block` for a step that isn't a pause.
+  enclosure: Enclosure = :no_block,
 }
 
 // A compiled script. A state's number is its position in `states`.
@@ -208,6 +213,7 @@ fn state_of<Action: Owned + Copy>(node: Node<Action>) -> State<Action> {
     on_cancel: target_of(node.on_cancel),
     on_give_up: target_of(node.on_give_up),
     ways_out: node.ways_out(),
+    enclosure: node.enclosure,
   }
 }
 

@@ -68,6 +68,23 @@ test "a save at an unlabeled pause has no position, even in a labeled block" {
   expect run.save().position is none
 }
 
+fn labeled_block(label: Text, in_cleanup: Bool) -> pausable.Enclosure {
+  :labeled(Frozen.of(pausable.Block { label, in_cleanup }))
+}
+
+test "an unlabeled pause has its nearest block, and its ways out if that block is labeled" {
+  inner: Script = protect([pause("inner")], [])
+  machine = named([pause("top"), protect([pause("body")], [pause("bye"), inner], label: "a")])
+  expect machine.states.map(state => (state.step.action, state.enclosure, state.ways_out)) == [
+    ("top", :no_block, []),
+    ("body", labeled_block("a", in_cleanup: false), []),
+    ("bye", labeled_block("a", in_cleanup: true), [:end]),
+    ("inner", :unlabeled, []),
+    ("bye", labeled_block("a", in_cleanup: true), [:cancel]),
+    ("inner", :unlabeled, []),
+  ]
+}
+
 // A label, with what it's written on and the labels of the blocks around that.
 data Written { label: Text, is_pause: Bool, around: List<Text?> }
 
