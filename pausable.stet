@@ -2,7 +2,7 @@
 
 pub module
 
-part script, stepper, saving, edits, proofs/states, proofs/inputs, proofs/shapes
+part script, stepper, saving, sending, edits, proofs/states, proofs/inputs, proofs/shapes
 
 import ./constructs { after_round, play_block, play_finally, play_if, play_while }
 import ./constructs { plays_as_exit, plays_as_step }

@@ -220,6 +220,7 @@ fn Machine.resume<Action: Owned + Copy, Value: Owned + Copy>(
     shape: @shape,
     at: :state(number),
     labels: @labels,
+    pauses: @pauses,
     variables,
   }
 }

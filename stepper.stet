@@ -39,6 +39,7 @@ pub type Stepper<Action: Owned + Copy, Value: Owned + Copy> {
   pub readonly shape: Text,
   pub readonly at: Target,
   labels: Frozen<Labels>,
+  pauses: Frozen<LabeledPauses>,
   variables: Map<Text, Value>,
 }
   claim is_closed(@states) and is_target(@states, @at) and saves_are_exact(@states)
@@ -61,7 +62,15 @@ pub fn Machine.start<Action: Owned + Copy, Value: Owned + Copy>(
 
   var variables = Map<Text, Value>()
   assign(edit variables, @inputs, inputs)
-  Stepper { name: @name, states: @states, shape: @shape, at: @entry, labels: @labels, variables }
+  Stepper {
+    name: @name,
+    states: @states,
+    shape: @shape,
+    at: @entry,
+    labels: @labels,
+    pauses: @pauses,
+    variables,
+  }
 }
 
 // Says what the script needs next. Asking again gives the same answer, until the caller replies.

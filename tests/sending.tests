@@ -1,0 +1,206 @@
+// Runs that are sent to a labeled pause.
+
+import json
+import pausable { Machine, Saved, Stepper, act, branch, finish, leave, pause, protect, repeat }
+import ./samples { Script }
+
+type Run = Stepper<Text, Text>
+
+fn labeled(word: Text, take writes: List<Text> = []) -> Script { pause(word, writes, label: word) }
+
+fn named(name: Text, take body: List<Script>) -> Machine<Text> {
+  pausable.compile(pausable.sequence(body), name: name)
+}
+
+fn signup() -> Machine<Text> {
+  named("signup", [
+    labeled("name", ["name"]),
+    act("check", reads: ["name"]),
+    labeled("city", ["city"]),
+    labeled("confirm"),
+    act("register", reads: ["name", "city"]),
+  ])
+}
+
+fn tour() -> Machine<Text> {
+  named("tour", [
+    pause("hello"),
+    act("demo"),
+    repeat("tips", [labeled("tip"), branch("more", if_false: [leave("tips")])]),
+    labeled("done"),
+    act("wave"),
+  ])
+}
+
+fn order() -> Machine<Text> {
+  named("order", [
+    act("reserve", writes: ["hold"]),
+    protect(
+      [labeled("pay", ["card"]), labeled("review"), act("charge", reads: ["card"])],
+      cleanup: [act("release", reads: ["hold"])],
+      label: "stock",
+    ),
+  ])
+}
+
+// Replies until the script ends or waits at `stop`, and lists the requests. Each test, and each
+// step that writes, uses up one answer.
+fn play(edit run: Run, answers: [Text] = [], stop: Text? = none) -> Text {
+  var text = "", left = answers
+  while run.at is :state(number) {
+    match run.request() {
+      :act(action, values) | :test(action, values) => text.add(([action] + values).join(" "))
+      :pause(action) if stop == action => return text
+      :pause(action) => text.add(action)
+      :finished | :canceled => panic("it's at a state")
+    }
+
+    text.add(", ")
+    step = run.states[number].step
+    count = if step.kind is :test { 1 } else { step.writes.size }
+    if step.kind is :test { run.decide(left[0] == "true") } else { run.advance(left[..count]) }
+    left = left[count..]
+  }
+
+  "{text}{run.at}"
+}
+
+// A run that's waiting at a pause, which may have been saved there and restored.
+fn waiting_at(machine: Machine<Text>, word: Text, answers: [Text] = []) -> Run {
+  var run: Run = machine.start()
+  _ = play(edit run, answers, stop: word)
+  each(run, machine.restore(json.decode<Saved<Text>>(json.encode(run.save()))))
+}
+
+fn at_confirm() -> Run { waiting_at(signup(), "confirm", ["Ada", "Oslo"]) }
+
+test "a run that's sent back saves and carries on like one that's there for the first time" {
+  var run = at_confirm()
+  run.send_to("city")
+  expect run.save().variables == Map.of_pairs([("name", "Ada")])
+  expect run.save() == waiting_at(signup(), "city", ["Ada"]).save()
+  expect play(edit run, ["Rome"]) == "city, confirm, register Ada Rome, finished"
+}
+
+test "it can be sent again at once, and then performs the steps again" {
+  var run = at_confirm()
+  run.send_to("city")
+  run.send_to("name")
+  expect play(edit run, ["Bo", "Lima"])
+    == "name, check Bo, city, confirm, register Bo Lima, finished"
+}
+
+test "sending a run to its own pause changes nothing" {
+  var run = at_confirm()
+  run.send_to("confirm")
+  expect play(edit run) == "confirm, register Ada Oslo, finished"
+}
+
+test "a run at an unlabeled pause can skip ahead, past a loop or into it" {
+  var past = waiting_at(tour(), "hello"), into = copy past
+  past.send_to("done")
+  expect play(edit past) == "done, wave, finished"
+  into.send_to("tip")
+  expect play(edit into, ["true", "false"]) == "tip, more, tip, more, done, wave, finished"
+}
+
+test "a run that's sent within a block still runs its cleanup once" {
+  var run = waiting_at(order(), "review", ["H1", "C1"])
+  run.send_to("pay")
+  var canceled = copy run
+  expect play(edit run, ["C2"]) == "pay, review, charge C2, release H1, finished"
+  canceled.cancel()
+  expect play(edit canceled) == "release H1, canceled"
+}
+
+test "a run that has ended can't be sent" {
+  var run = at_confirm()
+  if each(true, false) { run.cancel() } else { _ = play(edit run) }
+  end = run.request()
+  expect run.send_to(each("name", "City")) fails :has_ended
+  expect run.request() == end
+}
+
+test "nor can one that's at an action or a test" {
+  var run = waiting_at(signup(), "name")
+  run.advance(["Ada"])
+  expect run.send_to(each("name", "City")) fails :not_paused
+  expect run.request() == :act("check", ["Ada"])
+
+  run = waiting_at(tour(), "tip")
+  run.advance()
+  expect run.send_to("done") fails :not_paused
+  expect run.request() == :test("more", [])
+}
+
+test "the label has to be that of a pause that can be reached" {
+  var run = at_confirm()
+  expect run.send_to("City") fails :no_such_pause("City")
+  expect run.request() == :pause("confirm")
+
+  run = waiting_at(order(), "review", ["H1", "C1"])
+  expect run.send_to("stock") fails :no_such_pause("stock")
+  expect run.request() == :pause("review")
+
+  run = waiting_at(named("short", [labeled("first"), finish(), labeled("last")]), "first")
+  expect run.send_to("last") fails :no_such_pause("last")
+}
+
+test "a run can't skip the steps that write what a later one reads" {
+  var run = waiting_at(signup(), "name")
+  expect run.send_to("confirm") fails :missing_variables(["city", "name"])
+  expect run.request() == :pause("name")
+}
+
+test "a value that its pause doesn't keep is missing, whether or not the run was restored" {
+  greeting = named("greeting", [
+    labeled("name", ["name"]),
+    labeled("ready"),
+    act("greet", reads: ["name"]),
+    labeled("bye"),
+  ])
+
+  var run = waiting_at(greeting, "bye", ["Ada"])
+  expect run.send_to("ready") fails :missing_variables(["name"])
+
+  run = at_confirm()
+  run.send_to("city")
+  expect run.send_to("confirm") fails :missing_variables(["city"])
+}
+
+// The pauses of each body and each cleanup begin with a letter of their own.
+fn visit() -> Machine<Text> {
+  named("visit", [
+    labeled("a1"),
+    protect(
+      [pause("b0"), protect([pause("c0")], []), labeled("b1")],
+      cleanup: [pause("d0"), labeled("d1"), labeled("d2")],
+      label: "first",
+    ),
+    protect([labeled("e1")], cleanup: [labeled("f1")], label: "second"),
+    protect([pause("g0")], cleanup: [pause("h0")]),
+    pause("a0"),
+  ])
+}
+
+test "a run can't be sent into or out of a block or a cleanup" {
+  from: Text = each("a0", "a1", "b0", "b1", "c0", "d0", "d1", "e1", "f1", "g0", "h0")
+  to: Text = each("a1", "b1", "d1", "e1", "f1")
+  var run = waiting_at(visit(), from)
+  if from[0] == to[0] {
+    run.send_to(to)
+    expect run.request() == :pause(to)
+  } else {
+    expect run.send_to(to) fails :different_blocks
+    expect run.request() == :pause(from)
+  }
+}
+
+test "a run that's sent within a cleanup goes the same way after it" {
+  var run = waiting_at(visit(), each("d0", "d1", "d2")), canceled = copy run
+  run.send_to("d1")
+  expect play(edit run) == "d1, d2, e1, f1, g0, h0, a0, finished"
+  canceled.cancel()
+  canceled.send_to("d1")
+  expect play(edit canceled) == "d1, d2, canceled"
+}
