@@ -130,6 +130,31 @@ test "a run that's carried over an edit owes just the cleanups that it did befor
   }
 }
 
+test "a run that's sent about owes the same cleanups, and a cancel is never lost" (seed: u64) {
+  var rng = random.new(seed)
+  for _ in 0..10 {
+    script = marked(samples.versions(edit rng).0)
+    machine = pausable.compile(script, samples.variables, name: "script")
+    var labels = Set.of(machine.states.filter_map(state => state.step.label)).keys()
+    var run = start(machine), watcher = Watcher {}, was_stopped = false
+    for reply in samples.replies(edit rng) {
+      rng.shuffle(edit labels)
+      for label in labels {
+        run.send_to(label) catch _ {}
+      }
+
+      :state(number) = run.at else break
+      step = machine.states[number].step
+      watcher.see(step.action, reply)
+      send(edit run, step, reply)
+      was_stopped = was_stopped or reply is :cancel | :give_up
+    }
+
+    expect run.at != if was_stopped { :finished } else { :canceled }
+    watch_from(run, watcher, [])
+  }
+}
+
 // Most of these have a block or a cleanup that's empty, or that starts with an exit.
 test "so do the cleanups of every small script" {
   var rng = random.new(1), compiled = 0

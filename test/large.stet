@@ -79,6 +79,19 @@ fn carry_over(script: Script, labeled_pauses: Size) {
   check(run.request() == :finished, "the labeled script finishes")
 }
 
+// Each question keeps all the answers before it, if `is_wide`.
+fn go_back(questions: Size, is_wide: Bool) {
+  pauses: List<Script> = List.filled_by(questions, n => pause(n, ["v{n}"], label: "pause {n}"))
+  reads: List<Text> = if is_wide { List.filled_by(questions, n => "v{n}") } else { [] }
+  script: Script = protect([], cleanup: pauses + [pause(-1), act(-1, reads)], label: "form")
+  var run: Run = pausable.compile(script, name: "large").start()
+  for n in 0..questions { run.advance([n]) }
+  for n in reverse 0..questions {
+    run.send_to("pause {n}")
+    check(run.request() == :pause(n), "the run is back at the question before")
+  }
+}
+
 fn labeled_scripts(length: Size, depth: Size, cleanup_depth: Size) {
   long: List<Script> = List.filled_by(length, n => {
     protect([], cleanup: [pause(n, label: "pause {n}")], label: "block {n}")
@@ -127,5 +140,7 @@ fn main() {
   deep_script(1_000)
   wide_script(1_000)
   labeled_scripts(50_000, 1_000, 15)
+  go_back(100_000, is_wide: false)
+  go_back(1_000, is_wide: true)
   outside_scripts()
 }

@@ -7,9 +7,9 @@ import ./model { Waiting }
 import ./samples { Reply, Script }
 
 // `pauses` has each way to be waiting at a pause, with some replies that lead there.
-data Version { machine: Machine<Text>, pauses: Map<Waiting, List<Reply>> }
+pub data Version { machine: Machine<Text>, pauses: Map<Waiting, List<Reply>> }
 
-fn Version.new(script: Script, name: Text) -> Version {
+pub fn Version.new(script: Script, name: Text) -> Version {
   machine = pausable.compile(script, samples.variables, name: name)
   var found = Map<Waiting, List<Reply>>(), pending = Deque<List<Reply>>()
   pending.push_back([])
@@ -24,11 +24,11 @@ fn Version.new(script: Script, name: Text) -> Version {
   Version { machine, pauses: found }
 }
 
-fn Version.save_after(self, replies: [Reply]) -> Saved<Int> {
+pub fn Version.save_after(self, replies: [Reply]) -> Saved<Int> {
   model.run_after(@machine, replies).save()
 }
 
-fn nesting(waiting: Waiting) -> List<(Text?, Bool)> {
+pub fn nesting(waiting: Waiting) -> List<(Text?, Bool)> {
   waiting.blocks.map(block => (block.label, block.way_out is none))
 }
 

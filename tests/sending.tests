@@ -1,7 +1,11 @@
 // Runs that are sent to a labeled pause.
 
 import json
-import pausable { Machine, Saved, Stepper, act, branch, finish, leave, pause, protect, repeat }
+import pausable { Machine, Saved, SendError, Stepper }
+import pausable { act, branch, finish, leave, pause, protect, repeat }
+import random
+import ./edits { Version, nesting }
+import ./model { Waiting }
 import ./samples { Script }
 
 type Run = Stepper<Text, Text>
@@ -203,4 +207,65 @@ test "a run that's sent within a cleanup goes the same way after it" {
   canceled.cancel()
   canceled.send_to("d1")
   expect play(edit canceled) == "d1, d2, canceled"
+}
+
+// Returns the save that a sent run should make at once. That's the one of a run which the
+// interpreter brings to the pause, apart from its values.
+fn expected_save(version: Version, from: Waiting, saved: Saved<Int>, label: Text) -> Saved<Int>
+    fails SendError {
+  candidates = version.pauses.keys().filter(other => other.label == label)
+  if candidates.is_empty() { fail :no_such_pause(label) }
+  if nesting(candidates[0]) != nesting(from) { fail :different_blocks }
+  same = candidates.first_where(other => other.blocks == from.blocks)
+    else panic("a cleanup's pauses can all be reached for the same ways out")
+  real = version.save_after(version.pauses[same]) catch _ { panic("the replies lead to a pause") }
+
+  kept = real.variables.keys().sorted()
+  missing = kept.filter(name => not saved.variables.has(name))
+  if not missing.is_empty() { fail :missing_variables(missing) }
+  Saved { ..real, variables: Map.of(kept, name => (name, saved.variables[name])) }
+}
+
+// Tries each pause's action as a label, from each way to be waiting. Returns how those calls ended.
+fn send_everywhere(version: Version) -> List<SendError?> {
+  var outcomes = List<SendError?>()
+  labels = Set.of(version.pauses.keys().map(waiting => waiting.action))
+  for from, replies in version.pauses {
+    unsaved = model.run_after(version.machine, replies)
+    saved = unsaved.save()
+    for label in labels {
+      for stepper in [unsaved, version.machine.restore(saved)] {
+        var run = copy stepper
+        expected = expected_save(version, from, saved, label) catch reason {
+          expect run.send_to(label) fails SendError(given) and given == reason
+          expect run.save() == saved
+          outcomes.push(reason)
+          continue
+        }
+
+        run.send_to(label)
+        expect run.save() == expected
+        outcomes.push(none)
+      }
+    }
+  }
+
+  outcomes
+}
+
+test "a run of a random script is sent or refused as the rules say" (seed: u64) {
+  var rng = random.new(seed)
+  var outcomes = List<SendError?>(), has_all = false
+
+  // Going on until each outcome has come up shows that the samples still reach them all.
+  for _ in 0..5_000 {
+    outcomes.append(send_everywhere(Version(samples.versions(edit rng).0, "script")))
+    has_all = outcomes.has(none)
+      and outcomes.any(outcome => outcome is some(:no_such_pause(_)))
+      and outcomes.any(outcome => outcome is some(:different_blocks))
+      and outcomes.any(outcome => outcome is some(:missing_variables(_)))
+    if has_all { break }
+  }
+
+  expect has_all
 }
