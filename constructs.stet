@@ -2,7 +2,7 @@
 // the tree that it makes. None of this is compiled.
 
 import ./fragments { Exit }
-import ./meaning { Input, Outcome, after_cleanup, ask, play, play_all }
+import ./meaning { Input, Outcome, after_cleanup, ask, enclosure_of, play, play_all, within }
 import ./pausable { Statement, Step }
 
 pub spec fn plays_as_step<Action: Owned + Copy>(
@@ -66,11 +66,13 @@ pub spec fn play_while<Action: Owned + Copy>(
 pub spec fn play_finally<Action: Owned + Copy>(
   body: [Statement<Action>],
   cleanup: [Statement<Action>],
+  label: Text?,
   input: Input,
 ) -> Outcome<Action> {
   outcome = play_block(body, input)
-  :left(exit, next) = outcome else return outcome
-  after_cleanup(exit, play_block(cleanup, input.for_cleanup(next)), input.from(next))
+  :left(exit, next) = outcome else return within(enclosure_of(label, false), outcome)
+  cleaning = within(enclosure_of(label, true), play_block(cleanup, input.for_cleanup(next)))
+  after_cleanup(exit, cleaning, input.from(next))
 }
 
 pub proof fn loops_while<Action: Owned + Copy>(

@@ -175,7 +175,7 @@ pub spec fn step_after<Action: Owned + Copy>(
   script: Statement<Action>,
   replies: [Reply],
 ) -> Step<Action>? {
-  if play(script, Input { replies, at: 0, in_cleanup: false }) is :waiting(step, _) {
+  if play(script, Input { replies, at: 0, in_cleanup: false }) is :waiting(step, _, _) {
     step
   } else {
     none

@@ -6,7 +6,9 @@ part proofs/fragments, proofs/exits, proofs/copies
 
 import ./faults { has_bad_part, is_empty_loop, is_over_limit, may_exit, may_exit_all, no_replies }
 import ./faults { most_states, times_written, ways_out }
-import ./meaning { Input, Outcome, after_cleanup, ask, play, play_all, weight }
+import ./meaning {
+  Input, Outcome, after_cleanup, ask, enclosure_of, play, play_all, weight, within,
+}
 import ./pausable { Block, ScriptError, Statement, Step }
 
 // How a statement is left. `end` is by running past its last step. Saves store these cases by name.
@@ -404,7 +406,7 @@ fn protected<Action: Owned + Copy>(
   claim if succeeds { result.is_sound() }
   claim if succeeds {
     every input: Input {
-      identical(result.run(input), run_protected(body, cleanup, input))
+      identical(result.run(input), run_protected(body, cleanup, label, input))
     }
   }
 
@@ -509,9 +511,9 @@ fn protected<Action: Owned + Copy>(
 
   whole = Fragment { entry: inner.link(body.entry), nodes }
   prove every input: Input {
-    identical(whole.run(input), run_protected(body, cleanup, input))
+    identical(whole.run(input), run_protected(body, cleanup, label, input))
   } by {
-    protects(whole, body, cleanup, exits, inner, copies, input)
+    protects(whole, body, cleanup, label, exits, inner, copies, input)
   }
 
   whole

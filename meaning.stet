@@ -4,7 +4,7 @@
 // waiting at when those run out, or the way that it was left. Two things that have the same outcome
 // for every list of replies ask for the same steps in the same order.
 
-import ./fragments { Exit }
+import ./fragments { Enclosure, Exit }
 import ./pausable { Block, State, Statement, Step, Target }
 
 // `yes` and `no` answer a test. For an action or a pause, both mean that it's done.
@@ -28,10 +28,11 @@ pub spec fn Input.for_cleanup(self, at: Int) -> Input {
   Input { ..self, at, in_cleanup: true }
 }
 
-// `next` is the position of the first reply that wasn't used. For a labeled pause, `ways_out` says
-// why each cleanup around it is running, innermost first.
+// `next` is the position of the first reply that wasn't used. A pause's `enclosure` is the nearest
+// block around it. If either is labeled, `ways_out` says why each cleanup around the pause is
+// running, innermost first.
 pub spec type Outcome<Action: Owned + Copy> =
-  | waiting(step: Step<Action>, ways_out: List<Exit>)
+  | waiting(step: Step<Action>, ways_out: List<Exit>, enclosure: Enclosure)
   | left(exit: Exit, next: Int)
   | stuck
 
@@ -63,10 +64,11 @@ pub spec fn play<Action: Owned + Copy>(
     :leave(name) => :left(:leave(name), input.at)
     :again(name) => :left(:again(name), input.at)
     :finish => :left(:finish, input.at)
-    :protect(body, cleanup, _) => {
+    :protect(body, cleanup, label) => {
       outcome = play(body, input)
-      :left(exit, next) = outcome else return outcome
-      after_cleanup(exit, play(cleanup, input.for_cleanup(next)), input.from(next))
+      :left(exit, next) = outcome else return within(enclosure_of(label, false), outcome)
+      cleaning = within(enclosure_of(label, true), play(cleanup, input.for_cleanup(next)))
+      after_cleanup(exit, cleaning, input.from(next))
     }
   }
 }
@@ -95,11 +97,31 @@ pub spec fn ask<Action: Owned + Copy>(step: Step<Action>, input: Input) -> Outco
   claim if result is :left(_, next) { input.at < next <= input.replies.size }
   claim if result is :left(exit, _) { exit == :end or exit == :cancel }
 
-  if input.remaining() == 0 { return :waiting(step, []) }
+  if input.remaining() == 0 { return :waiting(step, [], :no_block) }
   match input.replies[input.at] {
     :yes | :no => :left(:end, input.at + 1)
     :cancel if input.in_cleanup => ask(step, input.from(input.at + 1))
     :cancel | :give_up => :left(:cancel, input.at + 1)
+  }
+}
+
+pub spec fn enclosure_of(block_label: Text?, in_cleanup: Bool) -> Enclosure {
+  if block_label is some(label) {
+    :labeled(Frozen.of(Block { label, in_cleanup }))
+  } else {
+    :unlabeled
+  }
+}
+
+// A block is the nearest one to each of its pauses that isn't inside another.
+pub spec fn within<Action: Owned + Copy>(
+  enclosure: Enclosure,
+  outcome: Outcome<Action>,
+) -> Outcome<Action> {
+  if outcome is :waiting(step, ways_out, :no_block) and step.kind is :pause {
+    :waiting(step, ways_out, enclosure)
+  } else {
+    outcome
   }
 }
 
@@ -112,8 +134,8 @@ pub spec fn after_cleanup<Action: Owned + Copy>(
 ) -> Outcome<Action> {
   match cleanup {
     :left(:end, next) => :left(way_out(exit, input, next), next)
-    :waiting(step, inner) if step.label is not none =>
-      :waiting(step, inner + [way_out(exit, input, input.replies.size)])
+    :waiting(step, inner, enclosure) if step.label is not none or enclosure is :labeled(_) =>
+      :waiting(step, inner + [way_out(exit, input, input.replies.size)], enclosure)
     else => cleanup
   }
 }
@@ -204,10 +226,11 @@ pub spec fn shows<Action: Owned + Copy>(
   outcome: Outcome<Action>,
 ) -> Bool {
   match outcome {
-    :waiting(step, ways_out) => target is :state(number)
+    :waiting(step, ways_out, enclosure) => target is :state(number)
       and number < states.size
       and identical(states[number].step.value, step)
       and states[number].ways_out == ways_out
+      and states[number].enclosure == enclosure
     :left(:end, _) | :left(:finish, _) => target is :finished
     :left(:cancel, _) => target is :canceled
     :left(:leave(_), _) | :left(:again(_), _) | :stuck => false

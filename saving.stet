@@ -221,6 +221,7 @@ fn Machine.resume<Action: Owned + Copy, Value: Owned + Copy>(
     at: :state(number),
     labels: @labels,
     pauses: @pauses,
+    entry: proof_only(@entry),
     variables,
   }
 }

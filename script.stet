@@ -44,7 +44,8 @@ pub fn act<Action: Owned + Copy>(
 }
 
 // Waits until the caller has the values of `writes`. The action says what it's waiting for. With a
-// `label`, a save that's made here can be restored after the script is edited.
+// `label`, a save that's made here can be restored after the script is edited, and a run can be
+// sent here.
 pub fn pause<Action: Owned + Copy>(
   take action: Action,
   take writes: List<Text> = [],
@@ -143,7 +144,7 @@ pub fn protect<Action: Owned + Copy>(
   take label: Text? = none,
 ) -> Statement<Action> {
   claim every input: Input {
-    identical(play(result, input), play_finally(old body, old cleanup, input))
+    identical(play(result, input), play_finally(old body, old cleanup, old label, input))
   }
 
   claim result is :protect(_, _, own) and own == old label

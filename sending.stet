@@ -27,7 +27,35 @@ SendError is Shown {
 // Leaves the run's pause unanswered, and has it wait at the one with this label, which may be
 // earlier or later. The steps between them are skipped, and nothing is undone, so after going back
 // they're performed again.
-pub fn Stepper.send_to(edit self, label: Str) fails SendError {
+pub fn Stepper.send_to(edit self, label: Text) fails SendError {
+  spec before = old self
+  claim succeeds == any to in 0..@states.size { before.can_go_to(to, label) }
+  claim if succeeds {
+    @at is :state(to) and before.can_go_to(to, label) and @is_moved(before)
+  } else {
+    identical(self, before)
+  }
+
+  // Only one of a pause's copies will do, so a run that's sent to its own pause stays where it is.
+  claim every to in 0..@states.size {
+    if before.can_go_to(to, label) { @at == :state(to) }
+  }
+
+  claim if before.at is :state(own) and before.is_pause(own, label) {
+    succeeds and identical(self, before)
+  }
+
+  claim if fails SendError(reason) {
+    if before.sending_fault(label) is some(fault) {
+      reason == fault
+    } else {
+      reason is :missing_variables(names) and names.is_sorted() and any to in 0..@states.size {
+        before.is_beside(to, label)
+          and every name: Text { names.has(name) == before.lacks(to, name) }
+      }
+    }
+  }
+
   :state(number) = @at else fail :has_ended
   from = @states[number]
   if from.step.kind is not :pause { fail :not_paused }
@@ -42,4 +70,40 @@ pub fn Stepper.send_to(edit self, label: Str) fails SendError {
   missing = @states[to].saves.filter(name => not kept.has(name))
   if not missing.is_empty() { fail :missing_variables(missing.sorted()) }
   @at = :state(to)
+}
+
+// Whether some replies bring a run of the script to this state, and it has this label.
+pub spec fn Stepper.is_pause(self, to: Size, label: Text) -> Bool {
+  reach.waits_at(@states, @entry, to, label)
+}
+
+// Whether it's also in the same block as this run, with each cleanup running for the same reason.
+pub spec fn Stepper.is_beside(self, to: Size, label: Text) -> Bool {
+  @is_pause(to, label)
+    and @at is :state(from)
+    and from < @states.size
+    and @states[from].step.kind is :pause
+    and @states[to].enclosure == @states[from].enclosure
+    and @states[to].ways_out == @states[from].ways_out
+}
+
+pub spec fn Stepper.lacks(self, to: Size, name: Text) -> Bool {
+  may_read(@states, :state(to), name) and not may_read(@states, @at, name)
+}
+
+pub spec fn Stepper.can_go_to(self, to: Size, label: Text) -> Bool {
+  @is_beside(to, label) and every name: Text { not @lacks(to, name) }
+}
+
+// The first reason for a refusal, apart from variables.
+pub spec fn Stepper.sending_fault(self, label: Text) -> SendError? {
+  step = @step() else return :has_ended
+  if step.kind is not :pause { return :not_paused }
+  if not any to in 0..@states.size { @is_pause(to, label) } { return :no_such_pause(label) }
+  if any to in 0..@states.size { @is_beside(to, label) } { none } else { :different_blocks }
+}
+
+// Whether this is `earlier`, apart from where it's waiting.
+internal spec fn Stepper.is_moved(self, earlier: Stepper<Action, Value>) -> Bool {
+  @has_script_of(earlier) and identical(@variables, earlier.variables)
 }

@@ -40,9 +40,11 @@ pub type Stepper<Action: Owned + Copy, Value: Owned + Copy> {
   pub readonly at: Target,
   labels: Frozen<Labels>,
   pauses: Frozen<LabeledPauses>,
+  entry: ProofOnly<Target>,
   variables: Map<Text, Value>,
 }
   claim is_closed(@states) and is_target(@states, @at) and saves_are_exact(@states)
+  claim reach.lists_pauses(@pauses, @states, @entry)
   claim every name: Text {
     if may_read(@states, @at, name) { @variables.has(name) }
   }
@@ -69,6 +71,7 @@ pub fn Machine.start<Action: Owned + Copy, Value: Owned + Copy>(
     at: @entry,
     labels: @labels,
     pauses: @pauses,
+    entry: proof_only(@entry),
     variables,
   }
 }
@@ -178,6 +181,7 @@ pub spec fn Stepper.is_run_of(self, machine: Machine<Action>) -> Bool {
     and @shape == machine.shape
     and @name == machine.name
     and identical(@labels, machine.labels)
+    and @entry == machine.entry
 }
 
 pub spec fn Stepper.step(self) -> Step<Action>? {
@@ -196,6 +200,14 @@ pub spec fn Stepper.has_read(self, values: [Value]) -> Bool {
     and every index, name in step.reads { identical(@value(name), some(values[index])) }
 }
 
+internal spec fn Stepper.has_script_of(self, earlier: Stepper<Action, Value>) -> Bool {
+  identical(@states, earlier.states)
+    and @shape == earlier.shape
+    and @name == earlier.name
+    and identical(@labels, earlier.labels)
+    and @entry == earlier.entry
+}
+
 // Whether this is `earlier` after one reply, with the values that came with that.
 internal spec fn Stepper.follows(
   self,
@@ -205,14 +217,9 @@ internal spec fn Stepper.follows(
 ) -> Bool {
   :state(number) = earlier.at else return identical(self, earlier)
   state = earlier.states.get(number) else return false
-  identical(@states, earlier.states)
-    and @shape == earlier.shape
-    and @name == earlier.name
-    and identical(@labels, earlier.labels)
-    and @at == after(state, reply)
-    and every name: Text {
-      identical(@value(name), assigned(name, state.step.writes, values, earlier.value(name)))
-    }
+  @has_script_of(earlier) and @at == after(state, reply) and every name: Text {
+    identical(@value(name), assigned(name, state.step.writes, values, earlier.value(name)))
+  }
 }
 
 // What a variable holds once each name has been given the value at its position, if there is one.

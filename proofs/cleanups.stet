@@ -98,7 +98,7 @@ spec fn waits_with(
 ) -> Bool {
   require 0 <= count <= replies.size
 
-  if outcome is :waiting(step, _) {
+  if outcome is :waiting(step, _, _) {
     identical(step_after(script, replies[..count]), some(step))
   } else {
     true
@@ -183,7 +183,7 @@ proof fn watches_a_step(script: Script, step: Step<Mark<Int>>, input: Input) {
 
   spec open = open_at(script, input.replies, input.at)
   claim match ask(step, input) {
-    :waiting(asked, _) =>
+    :waiting(asked, _, _) =>
       identical(asked, step) and open_at(script, input.replies, input.replies.size) == open
     :left(:end, next) => open_at(script, input.replies, next) == open_after(open, step.action, :yes)
     :left(:cancel, next) => open_at(script, input.replies, next)
@@ -208,7 +208,7 @@ spec fn keeps_the_rule(
   outcome: Outcome<Mark<Int>>,
 ) -> Bool {
   match outcome {
-    :waiting(step, _) => may_request(open_at(script, replies, replies.size), step.action)
+    :waiting(step, _, _) => may_request(open_at(script, replies, replies.size), step.action)
     :left(exit, next) => 0 <= next <= replies.size
       and open_at(script, replies, next) == if exit == :cancel { owed(open) } else { open }
     :stuck => true
@@ -329,7 +329,7 @@ proof fn watches_an_act(script: Script, statement: Script, mark: Mark<Int>, inpu
 
   spec open = open_at(script, input.replies, input.at)
   claim match play(statement, input) {
-    :waiting(step, _) =>
+    :waiting(step, _, _) =>
       step.action == mark and open_at(script, input.replies, input.replies.size) == open
     :left(:end, next) =>
       next > input.at and open_at(script, input.replies, next) == open_after(open, mark, :yes)
@@ -426,7 +426,7 @@ pub proof fn keeps_the_rule_throughout(script: Script, replies: [Reply], count: 
   require is_marked(script, :outside), cleanups_end(script), 0 <= count <= replies.size
 
   claim match play(script, Input { replies: replies[..count], at: 0, in_cleanup: false }) {
-    :waiting(step, _) => may_request(open_at(script, replies, count), step.action)
+    :waiting(step, _, _) => may_request(open_at(script, replies, count), step.action)
     :left(_, _) => open_at(script, replies, count).size == 0
     :stuck => true
   }

@@ -31,11 +31,12 @@ spec fn Placement.notes_way_out<Action: Owned + Copy>(
 ) -> Bool {
   to.step.label == from.step.label
     and ways_of(to)
-      == if @way_out is some(exit) and from.step.label is not none {
-        ways_of(from) + [exit]
-      } else {
-        ways_of(from)
-      }
+      == if @way_out is some(exit)
+          and (from.step.label is not none or to.enclosure is :labeled(_)) {
+            ways_of(from) + [exit]
+          } else {
+            ways_of(from)
+          }
 }
 
 spec fn Placement.count_placed<Action: Owned + Copy>(

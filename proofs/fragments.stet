@@ -20,7 +20,10 @@ pub spec fn walk<Action: Owned + Copy>(
     :exit(exit) => :left(exit, input.at)
     :node(number) => {
       node = nodes.get(number) else return :stuck
-      if input.remaining() == 0 { return :waiting(node.step.value, ways_of(node)) }
+      if input.remaining() == 0 {
+        return :waiting(node.step.value, ways_of(node), node.enclosure)
+      }
+
       walk(nodes, follow(node, link, input), input.from(input.at + 1))
     }
   }
@@ -117,6 +120,14 @@ spec fn Placement.moves_node<Action: Owned + Copy>(
   to: Node<Action>,
 ) -> Bool {
   identical(to.step, from.step)
+    and identical(
+      to.enclosure,
+      if from.enclosure is :no_block and from.step.kind is :pause {
+        @enclosure
+      } else {
+        from.enclosure
+      },
+    )
     and @notes_way_out(from, to)
     and @moves(from.next, to.next)
     and @moves(from.if_false, to.if_false)
@@ -160,7 +171,7 @@ proof fn runs_in_place<Action: Owned + Copy>(
     if alone is :left(exit, next) {
       walk(nodes, placement.route(exit), input.from(next))
     } else {
-      alone
+      within(placement.enclosure, alone)
     },
   )
 
@@ -193,6 +204,7 @@ proof fn chains<Action: Owned + Copy>(
   require first.is_sound(), second.is_sound()
   require early.puts(first.nodes, whole.nodes), late.puts(second.nodes, whole.nodes)
   require early.is_plain(), late.is_plain(), late.routes.size == 0
+  require early.enclosure is :no_block, late.enclosure is :no_block
   require early.moves(first.entry, whole.entry), late.moves(second.entry, early.route(:end))
   require early.routes.size == 1, early.routes[0].exit == :end
 
@@ -236,6 +248,7 @@ proof fn plays_by_halves<Action: Owned + Copy>(
 
 spec fn is_new_node<Action: Owned + Copy>(node: Node<Action>, step: Step<Action>) -> Bool {
   identical(node.step.value, step)
+    and node.enclosure is :no_block
     and node.copied_for is none
     and node.on_cancel == :exit(:cancel)
     and node.on_give_up == :exit(:cancel)
@@ -289,8 +302,8 @@ proof fn forks<Action: Owned + Copy>(
   require if_true.is_sound(), if_false.is_sound(), nodes.size > 0, is_new_node(nodes[0], test)
   require early.puts(if_true.nodes, nodes), late.puts(if_false.nodes, nodes)
   require early.moves(if_true.entry, nodes[0].next), late.moves(if_false.entry, nodes[0].if_false)
-  require early.is_plain(), early.routes.size == 0
-  require late.is_plain(), late.routes.size == 0
+  require early.is_plain(), early.routes.size == 0, early.enclosure is :no_block
+  require late.is_plain(), late.routes.size == 0, late.enclosure is :no_block
 
   claim identical(walk(nodes, :node(0), input), run_fork(test, if_true, if_false, input))
 
@@ -347,11 +360,13 @@ proof fn repeats<Action: Owned + Copy>(
 spec fn run_protected<Action: Owned + Copy>(
   body: Fragment<Action>,
   cleanup: Fragment<Action>,
+  label: Text?,
   input: Input,
 ) -> Outcome<Action> {
   outcome = body.run(input)
-  :left(exit, next) = outcome else return outcome
-  after_cleanup(exit, cleanup.run(input.for_cleanup(next)), input.from(next))
+  :left(exit, next) = outcome else return within(enclosure_of(label, false), outcome)
+  cleaning = within(enclosure_of(label, true), cleanup.run(input.for_cleanup(next)))
+  after_cleanup(exit, cleaning, input.from(next))
 }
 
 spec fn Placement.is_cleanup_for(self, exit: Exit, canceled_copy: Int) -> Bool {
@@ -377,11 +392,16 @@ proof fn cleans_up<Action: Owned + Copy>(
   require links_are_inside(part, part.size), is_inside(from, part.size), placement.moves(from, to)
   require placement.puts(part, nodes), placement.is_cleanup_for(exit, canceled.offset)
   require canceled.puts(part, nodes), canceled.is_cleanup_for(:cancel, canceled.offset)
+  require identical(canceled.enclosure, placement.enclosure)
   decreases input.remaining()
 
   claim identical(
     walk(nodes, to, input),
-    after_cleanup(exit, walk(part, from, input.for_cleanup(input.at)), input),
+    after_cleanup(
+      exit,
+      within(placement.enclosure, walk(part, from, input.for_cleanup(input.at))),
+      input,
+    ),
   )
 
   if from is :node(number) and input.remaining() > 0 {
@@ -400,6 +420,7 @@ proof fn protects<Action: Owned + Copy>(
   whole: Fragment<Action>,
   body: Fragment<Action>,
   cleanup: Fragment<Action>,
+  label: Text?,
   exits: [Exit],
   inner: Placement,
   copies: [Placement],
@@ -411,17 +432,19 @@ proof fn protects<Action: Owned + Copy>(
     is_listed(body.entry, exits)
   require inner.puts(body.nodes, whole.nodes),
     inner.moves(body.entry, whole.entry),
-    inner.is_plain()
+    inner.is_plain(),
+    identical(inner.enclosure, enclosure_of(label, false))
   require exits.size > 0, copies.size == exits.size, inner.routes.size == exits.size
   require exits[exits.size - 1] == :cancel
   require every index, placement in copies {
     placement.puts(cleanup.nodes, whole.nodes)
       and placement.is_cleanup_for(exits[index], copies[copies.size - 1].offset)
+      and identical(placement.enclosure, enclosure_of(label, true))
       and inner.routes[index].exit == exits[index]
       and placement.moves(cleanup.entry, inner.routes[index].to)
   }
 
-  claim identical(whole.run(input), run_protected(body, cleanup, input))
+  claim identical(whole.run(input), run_protected(body, cleanup, label, input))
 
   runs_in_place(inner, body.nodes, body.entry, whole.nodes, whole.entry, input)
   leaves_by_a_listed_exit(body.nodes, body.entry, exits, input)
