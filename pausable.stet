@@ -106,8 +106,13 @@ pub fn compile<Action: Owned + Copy>(
 ) -> Machine<Action> fails ScriptError {
   // Whatever the caller replies, the states are at the same step as the script, or the same end.
   claim if succeeds {
-    every replies: List<Reply> {
-      agrees(result.states, reached(result.states, result.entry, replies), script, replies)
+    every future: Future {
+      agrees(
+        result.states,
+        reached(result.states, result.entry, future.replies),
+        script,
+        future.replies,
+      )
     }
   }
 
@@ -176,11 +181,11 @@ pub fn compile<Action: Owned + Copy>(
     reads_alike(states, bare, whole.nodes, from, variable)
   }
 
-  prove every replies: List<Reply> {
-    agrees(states, reached(states, entry, replies), script, replies)
+  prove every future: Future {
+    agrees(states, reached(states, entry, future.replies), script, future.replies)
   } by {
     states_follow_nodes(states, entry, whole.nodes, whole.entry, Input {
-      replies,
+      replies: future.replies,
       at: 0,
       in_cleanup: false,
     })

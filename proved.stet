@@ -4,13 +4,14 @@
 import ./cleanups
 import ./faults
 import ./marks { Mark, Place }
-import ./meaning { Future, Reply, agrees, can_reach, may_read, reached }
+import ./meaning { Future, Reply, after, agrees, can_reach, may_read, reached }
 import ./liveness
-import ./pausable { Machine, Request, State, Statement, Stepper, assigned }
+import ./pausable { Machine, Request, State, Statement, Stepper, Target, assigned }
 import ./pausable { differ_only_in_actions, hash_of, outlines }
 import ./reach
 
 pub type Call = advance(List<Int>) | decide(Bool) | cancel | give_up
+pub type Move = reply(Call) | send_to(label: Text)
 
 type Run = Stepper<Int, Int>
 
@@ -72,6 +73,77 @@ pub fn step_through(
   }
 
   run
+}
+
+// However a run has been sent about, some replies alone would have brought the script to where it
+// is. For any such `way`, it then carries on as the script would after those replies.
+pub fn carries_on_as_written(
+  script: Statement<Int>,
+  names: List<Text>,
+  script_name: Text?,
+  inputs: [Int],
+  moves: [Move],
+  way: ProofOnly<Future>,
+  calls: [Call],
+) -> ProofOnly<Bool> {
+  claim if succeeds { result }
+
+  machine = pausable.compile(script, names, name: script_name)
+  var run: Run = machine.start(inputs)
+  proof reach.is_a_way_there(machine.states, machine.entry, Future { replies: [] })
+  for move in moves {
+    invariant is_reachable(machine, run)
+
+    make_move(machine, edit run, move)
+  }
+
+  spec sent = run.at
+  spec replies = calls.map(call => reply_of(call))
+  spec whole = Future { replies: way.replies + replies }
+  for index, call in calls {
+    invariant run.is_run_of(machine)
+    invariant reached(machine.states, run.at, replies[index..])
+      == reached(machine.states, sent, replies)
+
+    make(edit run, call)
+  }
+
+  proof reaches_in_turn(machine.states, machine.entry, way.replies, replies)
+  proof_only(
+    can_reach(machine.states, machine.entry, sent)
+      and (reached(machine.states, machine.entry, way.replies) != sent
+        or agrees(machine.states, run.at, script, whole.replies))
+  )
+}
+
+proof fn reaches_in_turn(states: [State<Int>], from: Target, first: [Reply], second: [Reply]) {
+  decreases first.size
+
+  claim reached(states, from, first + second)
+    == reached(states, reached(states, from, first), second)
+
+  if from is :state(number) and number < states.size and first.size > 0 {
+    reaches_in_turn(states, after(states[number], first[0]), first[1..], second)
+  }
+}
+
+spec fn is_reachable(machine: Machine<Int>, run: Run) -> Bool {
+  run.is_run_of(machine) and can_reach(machine.states, machine.entry, run.at)
+}
+
+fn make_move(machine: Machine<Int>, edit run: Run, move: Move) {
+  claim if is_reachable(machine, old run) { is_reachable(machine, run) }
+
+  match move {
+    :send_to(label) => run.send_to(label)
+    :reply(call) => {
+      proof if is_reachable(machine, run) and run.at is :state(number) {
+        reach.reaches_further(machine.states, machine.entry, number, reply_of(call))
+      }
+
+      make(edit run, call)
+    }
+  }
 }
 
 // Each entered cleanup runs exactly once and to its end, innermost first. The watcher in
@@ -184,11 +256,12 @@ proof fn forgets_the_old_value(
 }
 
 // A run that's saved and restored at each pause makes the same requests, with the same values, as
-// one that never is. No save or restore is refused, and fallbacks make no difference.
+// one that never is, wherever they're sent. Each refuses just the calls that the other does. No
+// save or restore is refused, and fallbacks make no difference.
 pub fn saving_changes_nothing(
   machine: Machine<Int>,
   inputs: [Int],
-  calls: [Call],
+  moves: [Move],
   fallbacks: Map<Text, Int>,
 ) -> Bool {
   claim succeeds and result
@@ -196,20 +269,21 @@ pub fn saving_changes_nothing(
   var kept: Run = machine.start(inputs) catch _ { return true }
   var restored = copy kept
   proof reach.is_a_way_there(machine.states, machine.entry, Future { replies: [] })
-  for call in calls {
-    invariant are_alike(machine, kept, restored)
-      and can_reach(machine.states, machine.entry, kept.at)
+  for move in moves {
+    invariant are_alike(machine, kept, restored) and is_reachable(machine, kept)
 
     if restored.request() is :pause(_) { restored = machine.restore(restored.save(), fallbacks) }
     spec kept_before = kept
     spec restored_before = restored
-    proof if kept.at is :state(number) {
-      reach.reaches_further(machine.states, machine.entry, number, reply_of(call))
+    make_move(machine, edit kept, move) catch _ {
+      make_move(machine, edit restored, move) catch _ { continue }
+      return false
     }
 
-    make(edit kept, call) catch _ { continue }
-    make(edit restored, call)
-    proof stay_alike(machine, kept_before, restored_before, kept, restored, call)
+    make_move(machine, edit restored, move)
+    proof if move is :reply(call) {
+      stay_alike(machine, kept_before, restored_before, kept, restored, call)
+    }
   }
 
   if kept.at is :state(number) {
