@@ -4,12 +4,13 @@
 // The watcher keeps `open`, which lists the entered blocks whose cleanups are still owed, and the
 // cleanups that are running, with the innermost last. It has to be empty when the script ends.
 
-part proofs/cleanups
+part proofs/cleanups, proofs/places
 
-import ./faults { cleanups_end, step_after }
+import ./faults { cleanups_end, is_in_unlabeled_block, step_after, times_written }
 import ./marks { Mark, Place, is_marked }
-import ./meaning { Input, Outcome, Reply, ask, play, play_all, weight }
-import ./pausable { Statement, Step }
+import ./meaning { Future, Input, Outcome, Reply, after, agrees, ask, can_reach }
+import ./meaning { play, play_all, reached, weight }
+import ./pausable { Block, Machine, Statement, Step, Target, WayOut }
 
 pub spec fn innermost(open: [Place]) -> Place { open.last() else :outside }
 

@@ -96,6 +96,9 @@ pub spec fn ask<Action: Owned + Copy>(step: Step<Action>, input: Input) -> Outco
 
   claim if result is :left(_, next) { input.at < next <= input.replies.size }
   claim if result is :left(exit, _) { exit == :end or exit == :cancel }
+  claim if result is :waiting(asked, _, enclosure) {
+    identical(asked, step) and enclosure is :no_block
+  }
 
   if input.remaining() == 0 { return :waiting(step, [], :no_block) }
   match input.replies[input.at] {

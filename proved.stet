@@ -146,43 +146,66 @@ fn make_move(machine: Machine<Int>, edit run: Run, move: Move) {
   }
 }
 
-// Each entered cleanup runs exactly once and to its end, innermost first. The watcher in
-// cleanups.stet judges that from the requests alone, so this would fail if the code and
-// meaning.stet had the same mistake. Since it holds after any calls, it holds of every request on
-// the way.
+// Each entered cleanup runs exactly once and to its end, innermost first, wherever the run is sent.
+// The watcher in cleanups.stet judges that from the requests alone, so this would fail if the code
+// and meaning.stet had the same mistake. Since it holds after any calls, it holds of every request
+// on the way.
 pub fn cleanups_run_once(
   script: Statement<Int>,
   names: List<Text>,
+  script_name: Text?,
   inputs: [Int],
-  calls: [Call],
+  moves: [Move],
 ) -> ProofOnly<Bool> {
   claim if succeeds { result }
 
-  spec replies = calls.map(call => reply_of(call))
   marked = marks.marked(script)
-  machine = pausable.compile(marked, names)
-  var run: Stepper<Mark<Int>, Int> = machine.start(inputs)
-  spec var open: [Place] = []
-  for index, call in calls {
-    invariant run.is_run_of(machine)
-      and run.at == reached(machine.states, machine.entry, replies[..index])
-    invariant open == cleanups.open_at(marked, replies, index)
+  machine = pausable.compile(marked, names, name: script_name)
 
-    prove agrees(machine.states, run.at, marked, replies[..index])
-    proof pausable.reaches_next(machine.states, machine.entry, replies, index)
-    request = run.request()
-    spec open = if mark_of(request) is some(mark) {
-      cleanups.open_after(open, mark, reply_of(call))
-    } else {
-      open
-    }
-
-    make(edit run, call)
+  // The rule depends on these refusals. An exit from a cleanup would skip the rest of it, and a run
+  // could be sent between two blocks that had the same label, or none.
+  prove not faults.has_fault(marked, names, script_name, :exit_from_cleanup)
+  prove every label: Text { faults.times_written(marked, label) <= 1 } by {
+    prove not faults.has_fault(marked, names, script_name, :duplicate_label(label))
   }
 
-  // The rule depends on this refusal, since an exit from a cleanup would skip the rest of it.
-  prove not faults.has_fault(marked, names, none, :exit_from_cleanup)
-  proof cleanups.keeps_the_rule_throughout(marked, replies, calls.size)
+  prove every label: Text { not faults.is_in_unlabeled_block(marked, label, false) } by {
+    prove not faults.has_fault(marked, names, script_name, :in_unlabeled_block(label))
+  }
+
+  var run: Stepper<Mark<Int>, Int> = machine.start(inputs)
+  spec var open: [Place] = []
+  proof cleanups.opens_nothing_at_first(marked, machine)
+  for move in moves {
+    invariant run.is_run_of(machine) and cleanups.may_be_open(marked, machine, run.at, open)
+
+    spec was_at = run.at
+    match move {
+      // The watcher isn't told of this.
+      :send_to(label) => {
+        run.send_to(label)
+        proof if was_at is :state(from) and run.at is :state(to) {
+          cleanups.watches_a_sending(marked, machine, from, to, open)
+        }
+      }
+      :reply(call) => {
+        proof if was_at is :state(number) {
+          cleanups.watches_a_reply(marked, machine, number, open, reply_of(call))
+        }
+
+        request = run.request()
+        spec open = if mark_of(request) is some(mark) {
+          cleanups.open_after(open, mark, reply_of(call))
+        } else {
+          open
+        }
+
+        make(edit run, call)
+      }
+    }
+  }
+
+  proof cleanups.allows_the_request(marked, machine, run.at, open)
   request = run.request()
   proof_only(
     if mark_of(request) is some(mark) { cleanups.may_request(open, mark) } else { open.size == 0 }

@@ -228,6 +228,9 @@ proof fn watches(script: Script, statement: Script, input: Input, open: [Place],
 
   claim keeps_the_rule(script, input.replies, open, play(statement, input))
 
+  spec now = open_at(script, input.replies, input.replies.size)
+  claim is_placed(statement, open, play(statement, input), now)
+
   match statement {
     :act(action, reads, writes) =>
       watches_a_step(script, Step { kind: :act, action, reads, writes }, input)
@@ -273,7 +276,16 @@ proof fn watches_all(
 
   claim keeps_the_rule(script, input.replies, open, play_all(body, from, body.size, input))
 
+  spec now = open_at(script, input.replies, input.replies.size)
+  claim is_placed_in_all(body, from, open, play_all(body, from, body.size, input), now)
+
   if from < body.size {
+    prove every label: Text {
+      body[from..].sum(inner => times_written(inner, label))
+        == times_written(body[from], label)
+          + body[from + 1..].sum(inner => times_written(inner, label))
+    }
+
     watches(script, body[from], input, open, inside)
     if play(body[from], input) is :left(:end, next) {
       watches_all(script, body, from + 1, input.from(next), open, inside)
@@ -299,6 +311,9 @@ proof fn watches_an_entry(
   decreases (input.remaining(), 0, 0)
 
   claim keeps_the_rule(script, input.replies, open, play_all(body, 0, 2, input))
+
+  spec now = open_at(script, input.replies, input.replies.size)
+  claim is_placed_in_all(body, 0, open, play_all(body, 0, 2, input), now)
 
   :act(:enter(number, _), _, _) = body[0] else return
   watches_an_act(script, body[0], :enter(number, inside), input)
@@ -360,6 +375,9 @@ proof fn watches_a_protect(
 
   claim keeps_the_rule(script, input.replies, open, play(statement, input))
 
+  spec now = open_at(script, input.replies, input.replies.size)
+  claim is_placed(statement, open, play(statement, input), now)
+
   :protect(block, cleanup, _) = statement else return
   :sequence(steps) = cleanup else return
   plays_a_protect(script, statement, block, cleanup, input)
@@ -400,6 +418,9 @@ proof fn watches_a_cleanup(
   } else {
     keeps_the_rule(script, input.replies, open, outcome)
   }
+
+  spec now = open_at(script, input.replies, input.replies.size)
+  claim is_placed_in_all(body, 0, open + [Place.cleanup(number)], outcome, now)
 
   plays_a_block(script, body, 0, input)
   watches_an_act(script, body[0], :begin(number), input)
