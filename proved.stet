@@ -90,18 +90,12 @@ pub fn carries_on_as_written(
 
   machine = pausable.compile(script, names, name: script_name)
   var run: Run = machine.start(inputs)
-  proof reach.is_a_way_there(machine.states, machine.entry, Future { replies: [] })
-  for move in moves {
-    invariant is_reachable(machine, run)
-
-    make_move(machine, edit run, move)
-  }
+  for move in moves { make_move(machine, edit run, move) }
 
   spec sent = run.at
   spec replies = calls.map(call => reply_of(call))
   spec whole = Future { replies: way.replies + replies }
   for index, call in calls {
-    invariant run.is_run_of(machine)
     invariant reached(machine.states, run.at, replies[index..])
       == reached(machine.states, sent, replies)
 
@@ -175,7 +169,6 @@ pub fn cleanups_run_once(
 
   var run: Stepper<Mark<Int>, Int> = machine.start(inputs)
   spec var open: [Place] = []
-  proof cleanups.opens_nothing_at_first(marked, machine)
   for move in moves {
     invariant run.is_run_of(machine) and cleanups.may_be_open(marked, machine, run.at, open)
 

@@ -118,12 +118,6 @@ pub spec fn is_compiled(script: Script, machine: Machine<Mark<Int>>) -> Bool {
     }
 }
 
-pub proof fn opens_nothing_at_first(script: Script, machine: Machine<Mark<Int>>) {
-  claim may_be_open(script, machine, machine.entry, [])
-
-  prove leads_to(script, machine, Future { replies: [] }, machine.entry, [])
-}
-
 pub proof fn watches_a_reply(
   script: Script,
   machine: Machine<Mark<Int>>,
@@ -146,18 +140,7 @@ pub proof fn watches_a_reply(
   } by {
     longer = Future { replies: way.replies + [reply] }
     pausable.reaches_next(machine.states, machine.entry, longer.replies, way.replies.size)
-    ignores_a_later_reply(script, way.replies, reply, way.replies.size)
-    prove leads_to(script, machine, longer, next, later)
   }
-}
-
-proof fn ignores_a_later_reply(script: Script, replies: [Reply], reply: Reply, count: Int) {
-  require 0 <= count <= replies.size
-  decreases count
-
-  claim open_at(script, replies + [reply], count) == open_at(script, replies, count)
-
-  if count > 0 { ignores_a_later_reply(script, replies, reply, count - 1) }
 }
 
 pub proof fn watches_a_sending(
