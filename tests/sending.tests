@@ -209,6 +209,29 @@ test "a run that's sent within a cleanup goes the same way after it" {
   expect play(edit canceled) == "d1, d2, canceled"
 }
 
+fn deposit() -> Machine<Text> {
+  named("deposit", [
+    protect(
+      [labeled("pick"), labeled("use")],
+      cleanup: [labeled("notice"), act("refund"), labeled("bye")],
+      label: "deposit",
+    ),
+    labeled("done"),
+  ])
+}
+
+test "a send can't skip a cleanup's refund" {
+  var run = waiting_at(deposit(), "notice")
+  run.send_to("bye") catch _ {}
+  expect play(edit run) == "notice, refund, bye, done, finished"
+}
+
+test "nor can it repeat the refund" {
+  var run = waiting_at(deposit(), "bye")
+  run.send_to("notice") catch _ {}
+  expect play(edit run) == "bye, done, finished"
+}
+
 // Returns the save that a sent run should make at once. That's the one of a run which the
 // interpreter brings to the pause, apart from its values.
 fn expected_save(version: Version, from: Waiting, saved: Saved<Int>, label: Text) -> Saved<Int>
