@@ -25,6 +25,12 @@ pub spec fn may_request(open: [Place], mark: Mark<Int>) -> Bool {
   }
 }
 
+// While any cleanup is running, nothing but a reply may change the run, or that cleanup could miss a
+// step or do one again.
+pub spec fn is_any_running(open: [Place]) -> Bool {
+  any place in open { place is :cleanup(_) }
+}
+
 // A cancel lets no cleanup off. Giving up lets off the rest of those that the step is in, and no
 // other.
 pub spec fn open_after(open: [Place], mark: Mark<Int>, reply: Reply) -> [Place] {

@@ -130,7 +130,7 @@ test "a run that's carried over an edit owes just the cleanups that it did befor
   }
 }
 
-test "a run that's sent about owes the same cleanups, and a cancel is never lost" (seed: u64) {
+test "a run that's sent about runs its cleanups as written, and never loses a cancel" (seed: u64) {
   var rng = random.new(seed)
   for _ in 0..10 {
     script = marked(samples.versions(edit rng).0)
@@ -140,7 +140,9 @@ test "a run that's sent about owes the same cleanups, and a cancel is never lost
     for reply in samples.replies(edit rng) {
       rng.shuffle(edit labels)
       for label in labels {
+        was_at = run.at
         run.send_to(label) catch _ {}
+        if watcher.open.any(place => place is :cleanup(_)) { expect run.at == was_at }
       }
 
       :state(number) = run.at else break

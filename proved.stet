@@ -140,10 +140,10 @@ fn make_move(machine: Machine<Int>, edit run: Run, move: Move) {
   }
 }
 
-// Each entered cleanup runs exactly once and to its end, innermost first, wherever the run is sent.
-// The watcher in cleanups.stet judges that from the requests alone, so this would fail if the code
-// and meaning.stet had the same mistake. Since it holds after any calls, it holds of every request
-// on the way.
+// Each entered cleanup runs exactly once and to its end, innermost first, wherever the run is sent,
+// and no send changes a run that's partway through one. The watcher in cleanups.stet judges that
+// from the requests alone, so this would fail if the code and meaning.stet had the same mistake.
+// Since it holds after any calls, it holds of every request on the way.
 pub fn cleanups_run_once(
   script: Statement<Int>,
   names: List<Text>,
@@ -169,20 +169,25 @@ pub fn cleanups_run_once(
 
   var run: Stepper<Mark<Int>, Int> = machine.start(inputs)
   spec var open: [Place] = []
+  spec var was_disturbed = false
   for move in moves {
     invariant run.is_run_of(machine) and cleanups.may_be_open(marked, machine, run.at, open)
+    invariant not was_disturbed
 
-    spec was_at = run.at
+    spec before = run
     match move {
       // The watcher isn't told of this.
       :send_to(label) => {
         run.send_to(label)
-        proof if was_at is :state(from) and run.at is :state(to) {
+        proof if before.at is :state(from) and run.at is :state(to) {
           cleanups.watches_a_sending(marked, machine, from, to, open)
         }
+
+        spec was_disturbed =
+          was_disturbed or (cleanups.is_any_running(open) and not identical(run, before))
       }
       :reply(call) => {
-        proof if was_at is :state(number) {
+        proof if before.at is :state(number) {
           cleanups.watches_a_reply(marked, machine, number, open, reply_of(call))
         }
 
@@ -201,7 +206,7 @@ pub fn cleanups_run_once(
   proof cleanups.allows_the_request(marked, machine, run.at, open)
   request = run.request()
   proof_only(
-    if mark_of(request) is some(mark) { cleanups.may_request(open, mark) } else { open.size == 0 }
+    not was_disturbed and if mark_of(request) is some(mark) { cleanups.may_request(open, mark) } else { open.size == 0 }
   )
 }
 
