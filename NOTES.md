@@ -1,19 +1,13 @@
 # Notes
 
 ## Open questions
-- **Should a run be sent into or out of a block?** The ticket doesn't say, so rule 2 decides, and it's
-  refused. Going out would skip a cleanup that's owed. Going in would owe one for a thing that was never
-  acquired, or was released already.
-- **Should going back work when it needs a variable that the run's pause no longer keeps?** It's
-  refused, even if the run was never saved and still holds the value. A restored run wouldn't have it,
-  rule 4 has the two act alike, and rule 3 and the ticket rule out saving more.
-- **Should a run be sent within one cleanup?** It's allowed, since the cleanup still begins once and
-  runs to its end. But its steps between the two pauses are skipped or done again, like any others.
+None.
 
 ## Rules that must always hold
 1. The stepper asks for the same actions, in the same order, as the script would, apart from those that
    the caller skips or repeats by sending the run to a pause.
-2. Every cleanup that I've entered runs exactly once, innermost first, however the script ends.
+2. Every cleanup that I've entered runs exactly once, innermost first, however the script ends. Wherever
+   I try to send a run, an entered cleanup asks for its steps just as written.
 3. A pause saves no variable that no later step could read.
 4. Restoring a save into the script that made it changes nothing: each later step reads the values
    that it would have read.
@@ -26,6 +20,8 @@
 9. A run that's been sent to a pause carries on from there as the script is written.
 10. A run that's never sent anywhere makes the same requests and saves as it did before runs could be
     sent, and stored saves are still restored.
+11. No send goes into or out of a block's body or its cleanup.
+12. No send needs a variable that the run's own pause doesn't keep, even if the run was never saved.
 
 ## Other rules
 **Scripts**
@@ -87,6 +83,6 @@
   that it leaves writes nothing, no step is performed, and nothing is undone. Sending it to the pause
   where it's waiting changes nothing.
 - It's refused for the first of these that applies: the run has ended, it's at an action or a test, no
-  reachable pause has that label, the two pauses aren't in the same bodies and cleanups, and the named
-  pause keeps variables that the run's own doesn't, which are all named, sorted.
-- In a cleanup the run keeps its ways out, so a waiting cancel still takes effect.
+  reachable pause has that label, the two pauses aren't in the same bodies and cleanups, they're different
+  pauses anywhere inside a cleanup (even in a block's body there), and the named pause keeps variables
+  that the run's own doesn't, which are all named, sorted.

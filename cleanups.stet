@@ -25,8 +25,8 @@ pub spec fn may_request(open: [Place], mark: Mark<Int>) -> Bool {
   }
 }
 
-// While any cleanup is running, nothing but a reply may change the run, or that cleanup could miss a
-// step or do one again.
+// While any cleanup is running, nothing but a reply may change the run, or that cleanup could miss
+// a step or do one again.
 pub spec fn is_any_running(open: [Place]) -> Bool {
   any place in open { place is :cleanup(_) }
 }

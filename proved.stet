@@ -181,6 +181,7 @@ pub fn cleanups_run_once(
         run.send_to(label)
         proof if before.at is :state(from) and run.at is :state(to) {
           cleanups.watches_a_sending(marked, machine, from, to, open)
+          cleanups.sees_a_running_cleanup(marked, machine, to, open)
         }
 
         spec was_disturbed =
@@ -206,7 +207,12 @@ pub fn cleanups_run_once(
   proof cleanups.allows_the_request(marked, machine, run.at, open)
   request = run.request()
   proof_only(
-    not was_disturbed and if mark_of(request) is some(mark) { cleanups.may_request(open, mark) } else { open.size == 0 }
+    not was_disturbed
+      and if mark_of(request) is some(mark) {
+        cleanups.may_request(open, mark)
+      } else {
+        open.size == 0
+      }
   )
 }
 

@@ -9,6 +9,7 @@ pub type SendError =
   | not_paused
   | no_such_pause(label: Text)
   | different_blocks
+  | in_cleanup
   | missing_variables(names: List<Text>)
 
 SendError is Shown {
@@ -18,6 +19,7 @@ SendError is Shown {
       :not_paused => "a run can only be sent from a pause"
       :no_such_pause(label) => "the script can't reach a pause with the label \"{label}\""
       :different_blocks => "a run can't be sent into or out of a block or a cleanup"
+      :in_cleanup => "the run is in a cleanup, which has to run as it's written"
       :missing_variables(names) =>
         "that pause needs variables that the run's own doesn't keep: {names.join(", ")}"
     }
@@ -26,7 +28,7 @@ SendError is Shown {
 
 // Leaves the run's pause unanswered, and has it wait at the one with this label, which may be
 // earlier or later. The steps between them are skipped, and nothing is undone, so after going back
-// they're performed again.
+// they're performed again. So a run that's in a cleanup can't be sent to another pause.
 pub fn Stepper.send_to(edit self, label: Text) fails SendError {
   spec before = old self
   claim succeeds == any to in 0..@states.size { before.can_go_to(to, label) }
@@ -65,6 +67,9 @@ pub fn Stepper.send_to(edit self, label: Text) fails SendError {
   to = copies.get(from.ways_out) else fail :different_blocks
   if @states[to].enclosure != from.enclosure { fail :different_blocks }
 
+  // A labeled pause has a way out for each cleanup around it, however many blocks lie between.
+  if to != number and not @states[to].ways_out.is_empty() { fail :in_cleanup }
+
   // `variables` may hold more than the pause keeps, but wouldn't if the run had been restored.
   kept = Set.of(from.saves)
   missing = @states[to].saves.filter(name => not kept.has(name))
@@ -87,12 +92,17 @@ pub spec fn Stepper.is_beside(self, to: Size, label: Text) -> Bool {
     and @states[to].ways_out == @states[from].ways_out
 }
 
+// Whether a run could also wait there without skipping or repeating any of a cleanup's steps.
+pub spec fn Stepper.spares_cleanups(self, to: Size, label: Text) -> Bool {
+  @is_beside(to, label) and (@at == :state(to) or @states[to].ways_out.size == 0)
+}
+
 pub spec fn Stepper.lacks(self, to: Size, name: Text) -> Bool {
   may_read(@states, :state(to), name) and not may_read(@states, @at, name)
 }
 
 pub spec fn Stepper.can_go_to(self, to: Size, label: Text) -> Bool {
-  @is_beside(to, label) and every name: Text { not @lacks(to, name) }
+  @spares_cleanups(to, label) and every name: Text { not @lacks(to, name) }
 }
 
 // The first reason for a refusal, apart from variables.
@@ -100,7 +110,8 @@ pub spec fn Stepper.sending_fault(self, label: Text) -> SendError? {
   step = @step() else return :has_ended
   if step.kind is not :pause { return :not_paused }
   if not any to in 0..@states.size { @is_pause(to, label) } { return :no_such_pause(label) }
-  if any to in 0..@states.size { @is_beside(to, label) } { none } else { :different_blocks }
+  if not any to in 0..@states.size { @is_beside(to, label) } { return :different_blocks }
+  if any to in 0..@states.size { @spares_cleanups(to, label) } { none } else { :in_cleanup }
 }
 
 // Whether this is `earlier`, apart from where it's waiting.

@@ -48,6 +48,38 @@ spec fn open_in_all(
   }
 }
 
+// A pause that has no ways out is in none of the statement's cleanups.
+proof fn opens_no_cleanup(statement: Script, open: [Place], block: Block) {
+  require not is_any_running(open)
+  decreases (weight(statement), 0)
+
+  claim not is_any_running(open_in(statement, open, block, []))
+
+  match statement {
+    :sequence(body) => all_open_no_cleanup(body, 0, open, block)
+    :branch(_, _, if_true, if_false) => {
+      opens_no_cleanup(if_true, open, block)
+      opens_no_cleanup(if_false, open, block)
+    }
+    :repeat(_, body) => opens_no_cleanup(body, open, block)
+    :protect(body, :sequence([:act(:begin(number), _, _), _, _]), _) =>
+      opens_no_cleanup(body, open + [Place.block(number)], block)
+    else => {}
+  }
+}
+
+proof fn all_open_no_cleanup(body: [Script], from: Int, open: [Place], block: Block) {
+  require 0 <= from <= body.size, not is_any_running(open)
+  decreases (body.sum(statement => weight(statement)), 1 + body.size - from)
+
+  claim not is_any_running(open_in_all(body, from, open, block, []))
+
+  if from < body.size {
+    opens_no_cleanup(body[from], open, block)
+    all_open_no_cleanup(body, from + 1, open, block)
+  }
+}
+
 // Whether `now` is what those say is open, if the statement is waiting at a pause.
 spec fn is_placed(
   statement: Script,
@@ -172,6 +204,33 @@ pub proof fn watches_a_sending(
     watches(script, script, Input { ..input, replies: first.replies }, [], :outside)
     watches(script, script, input, [], :outside)
     is_where_it_is_written(script, input)
+  }
+}
+
+// A labeled pause has a way out whenever the watcher has a cleanup running.
+pub proof fn sees_a_running_cleanup(
+  script: Script,
+  machine: Machine<Mark<Int>>,
+  number: Size,
+  open: [Place],
+) {
+  require is_compiled(script, machine), number < machine.states.size
+  require may_be_open(script, machine, :state(number), open)
+  require machine.states[number].step.label is some(label)
+    and not is_in_unlabeled_block(script, label, false)
+
+  spec is_seen = not is_any_running(open) or machine.states[number].ways_out.size > 0
+  claim is_seen
+
+  prove every way: Future {
+    if leads_to(script, machine, way, :state(number), open) { is_seen }
+  } by {
+    input = Input { replies: way.replies, at: 0, in_cleanup: false }
+    watches(script, script, input, [], :outside)
+    is_where_it_is_written(script, input)
+    if machine.states[number].enclosure is :labeled(block) {
+      opens_no_cleanup(script, [], block.value)
+    }
   }
 }
 

@@ -83,7 +83,7 @@ fn carry_over(script: Script, labeled_pauses: Size) {
 fn go_back(questions: Size, is_wide: Bool) {
   pauses: List<Script> = List.filled_by(questions, n => pause(n, ["v{n}"], label: "pause {n}"))
   reads: List<Text> = if is_wide { List.filled_by(questions, n => "v{n}") } else { [] }
-  script: Script = protect([], cleanup: pauses + [pause(-1), act(-1, reads)], label: "form")
+  script: Script = protect(pauses + [pause(-1), act(-1, reads)], cleanup: [], label: "form")
   var run: Run = pausable.compile(script, name: "large").start()
   for n in 0..questions { run.advance([n]) }
   for n in reverse 0..questions {

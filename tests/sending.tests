@@ -191,17 +191,20 @@ test "a run can't be sent into or out of a block or a cleanup" {
   from: Text = each("a0", "a1", "b0", "b1", "c0", "d0", "d1", "e1", "f1", "g0", "h0")
   to: Text = each("a1", "b1", "d1", "e1", "f1")
   var run = waiting_at(visit(), from)
-  if from[0] == to[0] {
-    run.send_to(to)
-    expect run.request() == :pause(to)
-  } else {
+  if from[0] != to[0] {
     expect run.send_to(to) fails :different_blocks
     expect run.request() == :pause(from)
+  } else if from == "d0" {
+    expect run.send_to(to) fails :in_cleanup
+    expect run.request() == :pause(from)
+  } else {
+    run.send_to(to)
+    expect run.request() == :pause(to)
   }
 }
 
-test "a run that's sent within a cleanup goes the same way after it" {
-  var run = waiting_at(visit(), each("d0", "d1", "d2")), canceled = copy run
+test "a run that's sent to its own pause in a cleanup goes the same way after it" {
+  var run = waiting_at(visit(), "d1"), canceled = copy run
   run.send_to("d1")
   expect play(edit run) == "d1, d2, e1, f1, g0, h0, a0, finished"
   canceled.cancel()
@@ -222,14 +225,51 @@ fn deposit() -> Machine<Text> {
 
 test "a send can't skip a cleanup's refund" {
   var run = waiting_at(deposit(), "notice")
-  run.send_to("bye") catch _ {}
+  expect run.send_to("bye") fails :in_cleanup
   expect play(edit run) == "notice, refund, bye, done, finished"
 }
 
 test "nor can it repeat the refund" {
   var run = waiting_at(deposit(), "bye")
-  run.send_to("notice") catch _ {}
+  expect run.send_to("notice") fails :in_cleanup
   expect play(edit run) == "bye, done, finished"
+}
+
+test "nor can it skip the refund of a run that was canceled before the cleanup or during it" {
+  var run = waiting_at(deposit(), each("pick", "notice"))
+  run.cancel()
+  expect run.send_to("bye") fails :in_cleanup
+  expect play(edit run) == "notice, refund, bye, canceled"
+}
+
+test "a run in a cleanup gets the earlier reasons first, and may stay where it is" {
+  var run = waiting_at(deposit(), "notice")
+  saved = run.save()
+  run.send_to("notice")
+  expect run.send_to(each("done", "use")) fails :different_blocks
+  expect run.send_to("Bye") fails :no_such_pause("Bye")
+  expect run.save() == saved
+}
+
+test "a run can go back until its cleanup begins" {
+  var run = waiting_at(deposit(), "use")
+  run.send_to("pick")
+  expect play(edit run) == "pick, use, notice, refund, bye, done, finished"
+}
+
+test "a block's body in a cleanup is in that cleanup, which comes before missing variables" {
+  inner: Script = protect(
+    [labeled("a", ["x"]), labeled("b"), act("log", reads: ["x"])],
+    cleanup: [act("close")],
+    label: "inner",
+  )
+
+  machine = named("nested", [protect([act("work")], cleanup: [inner], label: "outer")])
+  var run = waiting_at(machine, "a")
+  expect run.send_to("b") fails :in_cleanup
+  run.advance(["7"])
+  expect run.send_to("a") fails :in_cleanup
+  expect play(edit run) == "b, log 7, close, finished"
 }
 
 // Returns the save that a sent run should make at once. That's the one of a run which the
@@ -239,6 +279,10 @@ fn expected_save(version: Version, from: Waiting, saved: Saved<Int>, label: Text
   candidates = version.pauses.keys().filter(other => other.label == label)
   if candidates.is_empty() { fail :no_such_pause(label) }
   if nesting(candidates[0]) != nesting(from) { fail :different_blocks }
+  if from.label != label and from.blocks.any(block => block.way_out is not none) {
+    fail :in_cleanup
+  }
+
   same = candidates.first_where(other => other.blocks == from.blocks)
     else panic("a cleanup's pauses can all be reached for the same ways out")
   real = version.save_after(version.pauses[same]) catch _ { panic("the replies lead to a pause") }
@@ -286,6 +330,7 @@ test "a run of a random script is sent or refused as the rules say" (seed: u64) 
     has_all = outcomes.has(none)
       and outcomes.any(outcome => outcome is some(:no_such_pause(_)))
       and outcomes.any(outcome => outcome is some(:different_blocks))
+      and outcomes.any(outcome => outcome is some(:in_cleanup))
       and outcomes.any(outcome => outcome is some(:missing_variables(_)))
     if has_all { break }
   }
