@@ -163,7 +163,7 @@ pub fn run_after(machine: pausable.Machine<Text>, replies: [Reply]) -> Stepper<T
 }
 
 // If it's forgetful, it replaces the run at each pause with one that's been through JSON and bytes.
-fn step_through(
+pub fn step_through(
   machine: pausable.Machine<Text>,
   replies: [Reply],
   is_forgetful: Bool = false,

@@ -1,0 +1,10 @@
+// Callers copy the README's advice, so it shows programs that have tests of their own.
+
+const readme: [u8] = embed "../README.md"
+const survey: [u8] = embed "../demo/survey.stet"
+
+fn is_shown(program: [u8]) -> Bool {
+  readme.contains(program.replace("import pausable", "import you/pausable"))
+}
+
+expect is_shown(survey)
