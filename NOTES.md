@@ -45,7 +45,8 @@ None.
 - A cleanup may pause. A cancel doesn't cut it short, and takes effect when it ends.
 - An action that can't be done is given up, which cancels the script. In a cleanup that also drops the
   rest of it, and of each cleanup that it's written inside. Every entered cleanup that hasn't begun
-  yet still runs, so a step that must run anyway needs its own `protect`.
+  yet still runs. So a step that must run anyway has to be the cleanup of another block, whose body is
+  all the steps before it.
 - A cleanup that can never end compiles. A cancel there never takes effect, and the cleanups around it
   wait until one of its steps is given up.
 - A step that's canceled or given up writes nothing.

@@ -4,7 +4,7 @@ type Script = Statement<Text>
 
 // A cleanup that unlocks after these steps, even if one of them is given up.
 fn then_unlock(take steps: List<Script>) -> List<Script> {
-  steps + [protect([act(Text("unlock"))], cleanup: [], label: "closing")]
+  [protect(steps, cleanup: [act("unlock")], label: "closing")]
 }
 
 fn start() -> Stepper<Text, Text> {
