@@ -1,11 +1,13 @@
 import pausable { Statement, Stepper, act, pause }
 
-type Action = say(Text) | listen(back_to: Text)
+type Action = arrive | say(Text) | listen(back_to: Text)
 
+// Back goes to the first pause, which the driver passes at once, so the prompt is shown again.
 fn question(topic: Text, back_to: Text, shows: List<Text> = []) -> Statement<Action> {
   pausable.sequence([
+    pause(:arrive, label: topic),
     act(:say("{topic}?"), reads: shows),
-    pause(:listen(back_to), writes: [topic], label: topic),
+    pause(:listen(back_to), writes: [topic], label: "{topic} answer"),
   ])
 }
 
@@ -21,6 +23,7 @@ fn sign_up(answers: [Text]) {
   var turn = 0
   loop {
     match run.request() {
+      :pause(:arrive) => run.advance()
       :act(:say(words), values) => {
         Console.print(([words] + values).join(" "))
         run.advance()
