@@ -2,7 +2,8 @@
 // one that's at least as large and as deep, so the speed of the machine doesn't matter.
 
 import tasks
-import ../pausable { Machine, Statement, Stepper, branch, leave, pause, repeat }
+import ../pausable { Machine, ScriptError, Statement, Stepper }
+import ../pausable { act, again, branch, finish, leave, pause, protect, repeat }
 
 type Script = Statement<Int>
 
@@ -14,17 +15,21 @@ fn check(is_true: Bool, what: Str) {
 // this fail.
 fn compile_in_time(what: Str, script: Script, plain: Script) -> Machine<Int> {
   start = Clock.monotonic()
-  _ = tasks.isolated(() => pausable.compile(plain))
+  _ = tasks.isolated(() => pausable.compile(plain, name: "timed"))
   limit = (Clock.monotonic() - start) * 4 + 100ms
   Console.print("{what} has {limit} to compile")
-  tasks.isolated(limits: tasks.Limits { cpu: :total(limit) }, () => pausable.compile(script))
+  tasks.isolated(
+    limits: tasks.Limits { cpu: :total(limit) },
+    () => pausable.compile(script, name: "timed"),
+  )
+}
+
+fn menu(count: Size, exit: fn(Size) -> Script) -> Script {
+  pausable.sequence(List.filled_by(count, n => branch(n, if_true: [exit(n)])))
 }
 
 fn scenes(count: Size, names: Size) -> Script {
-  var script: Script = pausable.sequence(List.filled_by(count, n => {
-    branch(n, if_true: [leave("scene {n % names}")])
-  }))
-
+  var script = menu(count, n => leave("scene {n % names}"))
   for n in 0..count {
     script = repeat("scene {n}", [script, pause(n), leave("scene {n}")])
   }
@@ -42,4 +47,57 @@ fn menu_of_scenes() {
   check(run.request() == :pause(2), "the second test leaves scene 1")
 }
 
-fn main() { menu_of_scenes() }
+// Each thing that a statement can be inside.
+type Holder = sequence | branch | round | block | bare_block | cleanup
+
+// What follows `finish` is still compiled, but its exits don't need their loops. So there can be
+// far more names than `max_depth` has room for.
+fn held(holder: Holder, inner: Script) -> Script {
+  outer: Script = match holder {
+    :sequence => pausable.sequence([act(0), inner, act(0)])
+    :branch => branch(0, if_true: [inner], if_false: [inner])
+    :round => repeat("scene 0", [inner])
+    :block => protect([inner], cleanup: [act(0)])
+    :bare_block => protect([inner], cleanup: [])
+    :cleanup => protect([], cleanup: [inner])
+  }
+
+  pausable.sequence([finish(), outer])
+}
+
+fn many_exits() {
+  many = menu(50_000, n => if n % 2 == 0 { leave("scene {n}") } else { again("scene {n}") })
+  plain = menu(50_000, _ => leave("scene 1"))
+  for holder in Holder.all {
+    // An exit out of a cleanup is refused, which mustn't be slow either.
+    like = held(if holder is :cleanup { :block } else { holder }, plain)
+    script = held(holder, many)
+    _ = compile_in_time("a menu in a {holder}", script, like) catch ScriptError.exit_from_cleanup {
+      check(holder is :cleanup, "only the menu in a cleanup is refused")
+    }
+  }
+}
+
+// A block that only a cancel can leave has one copy of its cleanup, so these can nest deeply. A
+// labeled pause then has a way out for each level.
+fn endless_blocks(depth: Size, is_labeled: Bool) -> Script {
+  var script: Script = act(0)
+  for n in 0..depth {
+    body: Script = repeat("forever", [pause(n, label: if is_labeled { "pause {n}" } else { none })])
+    script = protect([body], cleanup: [script], label: if is_labeled { "block {n}" } else { none })
+  }
+
+  script
+}
+
+fn many_ways_out() {
+  plain = endless_blocks(2_000, is_labeled: false)
+  machine = compile_in_time("a nest of cleanups", endless_blocks(2_000, is_labeled: true), plain)
+  check(machine.states[1_999].ways_out.size == 1_999, "the last pause has a way out for each level")
+}
+
+fn main() {
+  menu_of_scenes()
+  many_exits()
+  many_ways_out()
+}
