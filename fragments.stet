@@ -51,13 +51,11 @@ pub data Fragment<Action: Owned + Copy> { entry: Link, nodes: List<Node<Action>>
 // in a cancel, and the way out of the block that it's for.
 data Placement {
   offset: Size,
-  routes: List<Route> = [],
+  routes: Map<Exit, Link> = Map(),
   enclosure: Enclosure = :no_block,
   canceled_copy: Size? = none,
   way_out: Exit? = none,
 }
-
-data Route { exit: Exit, to: Link }
 
 // `held` counts the nodes of the fragments that are waiting to be joined to this one. They count
 // toward `max_states` too, or each level of the tree could hold that many.
@@ -278,17 +276,16 @@ fn chain<Action: Owned + Copy>(
   }
 
   // Steps that can't be reached get no states.
-  exits = first.exits()
-  if not exits.has(:end) {
+  if not first.may_end() {
     prove every input: Input { first.run(input) is not :left(:end, _) } by {
-      leaves_by_a_listed_exit(first.nodes, first.entry, exits, input)
+      never_ends(first.nodes, first.entry, input)
     }
 
     return first
   }
 
   late = Placement { offset: first.nodes.size }
-  early = Placement { offset: 0, routes: [Route { exit: :end, to: late.link(second.entry) }] }
+  early = Placement { offset: 0, routes: end_route(late.link(second.entry)) }
   whole = Fragment {
     entry: early.link(first.entry),
     nodes: first.placed(early) + second.placed(late),
@@ -376,11 +373,9 @@ fn looped<Action: Owned + Copy>(name: Text, body: Fragment<Action>) -> Fragment<
     fail ScriptError.empty_loop(name)
   }
 
-  routes: List<Route> = [
-    Route { exit: :end, to: body.entry },
-    Route { exit: :again(name), to: body.entry },
-    Route { exit: :leave(name), to: :exit(:end) },
-  ]
+  var routes = end_route(body.entry)
+  routes[:again(name)] = body.entry
+  routes[:leave(name)] = :exit(:end)
 
   placement = Placement { offset: 0, routes }
   whole = Fragment { entry: placement.link(body.entry), nodes: body.placed(placement) }
@@ -460,21 +455,25 @@ fn protected<Action: Owned + Copy>(
   in_cleanup = Enclosure.of(label, in_cleanup: true)
   copies = List.filled_by(exits.size, index => Placement {
     offset: body.nodes.size + index * cleanup.nodes.size,
-    routes: [Route { exit: :end, to: :exit(exits[index]) }],
+    routes: end_route(:exit(exits[index])),
     enclosure: in_cleanup,
     canceled_copy,
     way_out: exits[index],
   })
 
-  routes = List.filled_by(exits.size, index => Route {
-    exit: exits[index],
-    to: copies[index].link(cleanup.entry),
-  })
+  var routes = Map<Exit, Link>()
+  for index, exit in exits {
+    invariant every done in 0..index {
+      routes.get(exits[done]) is some(to) and copies[done].moves(cleanup.entry, to)
+    }
+
+    routes[exit] = copies[index].link(cleanup.entry)
+  }
 
   inner = Placement { offset: 0, routes, enclosure: Enclosure.of(label, in_cleanup: false) }
   spec size = canceled_copy + cleanup.nodes.size
   prove every placement in copies { placement.offset + cleanup.nodes.size <= size }
-  prove every route in inner.routes { is_inside(route.to, size) }
+  prove every exit in exits { is_inside(inner.route(exit), size) }
   prove every exit in exits { enters_cleanup(inner.route(exit), cleanup.entry, exit) }
   var nodes = body.placed(inner)
   proof body_exits(inner, body.nodes, nodes, exits, cleanup.entry)
@@ -527,20 +526,38 @@ pub fn Fragment.exits(self) -> List<Exit> {
     every exit in result { exit == :cancel or @has_exit(exit) }
   }
 
-  var exits = List<Exit>()
+  var exits = Set<Exit>()
   note_exit(edit exits, @entry)
-  for node in @nodes {
+  for number, node in @nodes {
+    invariant is_listed(@entry, exits.keys()) and lists_exits(@nodes[..number], exits.keys())
+    invariant if @is_tidy() {
+      every exit in exits { exit == :cancel or @has_exit(exit) }
+    }
+
     note_exit(edit exits, node.next)
     note_exit(edit exits, node.if_false)
     note_exit(edit exits, node.on_cancel)
     note_exit(edit exits, node.on_give_up)
   }
 
-  exits
+  exits.into_list()
 }
 
-fn note_exit(edit exits: List<Exit>, link: Link) {
-  if link is :exit(exit) and not exits.has(exit) { exits.push(exit) }
+fn note_exit(edit exits: Set<Exit>, link: Link) {
+  if link is :exit(exit) { exits.add(exit) }
+}
+
+fn Fragment.may_end(self) -> Bool {
+  claim result == @has_exit(:end)
+
+  @entry is :exit(:end)
+    or @nodes.any(node => node.next is :exit(:end) or node.if_false is :exit(:end))
+}
+
+fn end_route(take to: Link) -> Map<Exit, Link> {
+  var routes = Map<Exit, Link>()
+  routes[:end] = to
+  routes
 }
 
 fn Fragment.placed(self, placement: Placement) -> List<Node<Action>> {
@@ -582,6 +599,6 @@ fn Placement.link(self, link: Link) -> Link {
 
   match link {
     :node(number) => :node(@offset + number)
-    :exit(exit) => @routes.first_where(route => route.exit == exit)?.to else link
+    :exit(exit) => @routes.get(exit) else link
   }
 }

@@ -96,14 +96,23 @@ proof fn leaves_by_a_listed_exit<Action: Owned + Copy>(
   }
 }
 
+proof fn never_ends<Action: Owned + Copy>(nodes: [Node<Action>], link: Link, input: Input) {
+  require only_cancels(nodes), not has_exit(nodes, :end), link != :exit(:end)
+  decreases input.remaining()
+
+  claim walk(nodes, link, input) is not :left(:end, _)
+
+  if link is :node(number) and number < nodes.size and input.remaining() > 0 {
+    never_ends(nodes, follow(nodes[number], link, input), input.from(input.at + 1))
+  }
+}
+
 // Placing
 
-spec fn Placement.route(self, exit: Exit) -> Link {
-  if @routes.find_where(route => route.exit == exit) is some(index) {
-    @routes[index].to
-  } else {
-    :exit(exit)
-  }
+spec fn Placement.route(self, exit: Exit) -> Link { @routes.get(exit) else :exit(exit) }
+
+spec fn Placement.only_routes_end(self) -> Bool {
+  every exit: Exit { @routes.has(exit) == (exit == :end) }
 }
 
 spec fn Placement.moves(self, from: Link, to: Link) -> Bool {
@@ -206,7 +215,7 @@ proof fn chains<Action: Owned + Copy>(
   require early.is_plain(), late.is_plain(), late.routes.size == 0
   require early.enclosure is :no_block, late.enclosure is :no_block
   require early.moves(first.entry, whole.entry), late.moves(second.entry, early.route(:end))
-  require early.routes.size == 1, early.routes[0].exit == :end
+  require early.only_routes_end()
 
   claim identical(whole.run(input), run_chain(first, second, input))
 
@@ -370,9 +379,8 @@ spec fn run_protected<Action: Owned + Copy>(
 }
 
 spec fn Placement.is_cleanup_for(self, exit: Exit, canceled_copy: Int) -> Bool {
-  @routes.size == 1
-    and @routes[0].exit == :end
-    and @routes[0].to == :exit(exit)
+  @only_routes_end()
+    and @route(:end) == :exit(exit)
     and @way_out == exit
     and @canceled_copy is some(offset)
     and offset == canceled_copy
@@ -434,14 +442,13 @@ proof fn protects<Action: Owned + Copy>(
     inner.moves(body.entry, whole.entry),
     inner.is_plain(),
     identical(inner.enclosure, enclosure_of(label, false))
-  require exits.size > 0, copies.size == exits.size, inner.routes.size == exits.size
+  require exits.size > 0, copies.size == exits.size
   require exits[exits.size - 1] == :cancel
   require every index, placement in copies {
     placement.puts(cleanup.nodes, whole.nodes)
       and placement.is_cleanup_for(exits[index], copies[copies.size - 1].offset)
       and identical(placement.enclosure, enclosure_of(label, true))
-      and inner.routes[index].exit == exits[index]
-      and placement.moves(cleanup.entry, inner.routes[index].to)
+      and placement.moves(cleanup.entry, inner.route(exits[index]))
   }
 
   claim identical(whole.run(input), run_protected(body, cleanup, label, input))
@@ -449,7 +456,7 @@ proof fn protects<Action: Owned + Copy>(
   runs_in_place(inner, body.nodes, body.entry, whole.nodes, whole.entry, input)
   leaves_by_a_listed_exit(body.nodes, body.entry, exits, input)
   if body.run(input) is :left(exit, next) {
-    if inner.routes.find_where(route => route.exit == exit) is some(index) {
+    if exits.find(exit) is some(index) {
       cleans_up(
         copies[index],
         exit,
@@ -457,7 +464,7 @@ proof fn protects<Action: Owned + Copy>(
         cleanup.nodes,
         cleanup.entry,
         whole.nodes,
-        inner.routes[index].to,
+        inner.route(exit),
         input.from(next),
       )
     }
