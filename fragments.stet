@@ -34,12 +34,27 @@ pub data Node<Action: Owned + Copy> {
   enclosure: Enclosure = :no_block,
   // Only a pause in a cleanup has these, if it or its block is labeled. Nodes are moved often, so
   // this is kept small.
-  copied_for: Frozen<List<Exit>>? = none,
+  copied_for: Frozen<CopiedFor>? = none,
 }
+
+// A linked list, so that adding a cleanup's way out doesn't copy those of the cleanups inside it.
+pub data CopiedFor { outermost: Exit, inner: Frozen<CopiedFor>? }
 
 // The exit that each cleanup around such a pause was copied for, innermost first.
 pub fn Node.ways_out(self) -> List<Exit> {
-  if @copied_for is some(exits) { exits.value } else { [] }
+  claim result == ways_of(self)
+
+  var exits = List<Exit>(), rest = @copied_for
+  while rest is some(ways) {
+    decreases exits_of(rest).size
+    invariant exits_of(rest) + exits.reversed() == ways_of(self)
+
+    exits.push(ways.outermost)
+    rest = ways.inner
+  }
+
+  exits.reverse()
+  exits
 }
 
 // The entry is an exit if the statement is left before it reaches a step.
@@ -587,7 +602,7 @@ fn Placement.node<Action: Owned + Copy>(self, node: Node<Action>, number: Size) 
     enclosure,
     copied_for: if @way_out is some(exit)
         and (node.step.label is not none or enclosure is :labeled(_)) {
-      Frozen.of(node.ways_out() + [exit])
+      Frozen.of(CopiedFor { outermost: exit, inner: node.copied_for })
     } else {
       node.copied_for
     },

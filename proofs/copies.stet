@@ -6,7 +6,11 @@ part of fragments
 pub spec data PauseCopy { label: Text, ways_out: List<Exit> }
 
 pub spec fn ways_of<Action: Owned + Copy>(node: Node<Action>) -> [Exit] {
-  if node.copied_for is some(exits) { exits.value } else { [] }
+  exits_of(node.copied_for)
+}
+
+spec fn exits_of(copied_for: Frozen<CopiedFor>?) -> [Exit] {
+  if copied_for is some(ways) { exits_of(ways.inner) + [ways.outermost] } else { [] }
 }
 
 pub spec fn is_copy<Action: Owned + Copy>(node: Node<Action>, wanted: PauseCopy) -> Bool {

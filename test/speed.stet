@@ -1,5 +1,5 @@
 // Checks that compiling takes no longer than the README says. Each script is timed against a plain
-// one that's at least as large and as deep, so the speed of the machine doesn't matter.
+// one that should take about as long by its rule, so the speed of the machine doesn't matter.
 
 import tasks
 import ../pausable { Machine, ScriptError, Statement, Stepper }
@@ -80,19 +80,19 @@ fn many_exits() {
 
 // A block that only a cancel can leave has one copy of its cleanup, so these can nest deeply. A
 // labeled pause then has a way out for each level.
-fn endless_blocks(depth: Size, is_labeled: Bool) -> Script {
+fn endless_blocks(depth: Size, pauses_in_each: Size) -> Script {
   var script: Script = act(0)
   for n in 0..depth {
-    body: Script = repeat("forever", [pause(n, label: if is_labeled { "pause {n}" } else { none })])
-    script = protect([body], cleanup: [script], label: if is_labeled { "block {n}" } else { none })
+    pauses: List<Script> = List.filled_by(pauses_in_each, m => pause(n, label: "pause {n} {m}"))
+    script = protect([repeat("forever", pauses)], cleanup: [script], label: "block {n}")
   }
 
   script
 }
 
 fn many_ways_out() {
-  plain = endless_blocks(2_000, is_labeled: false)
-  machine = compile_in_time("a nest of cleanups", endless_blocks(2_000, is_labeled: true), plain)
+  plain = endless_blocks(50, pauses_in_each: 1_600)
+  machine = compile_in_time("a nest of cleanups", endless_blocks(2_000, pauses_in_each: 1), plain)
   check(machine.states[1_999].ways_out.size == 1_999, "the last pause has a way out for each level")
 }
 
