@@ -13,14 +13,14 @@ fn check(is_true: Bool, what: Str) {
 
 // The plain script is timed by the clock and the other by CPU time, so a busy machine doesn't make
 // this fail.
-fn compile_in_time(what: Str, script: Script, plain: Script) -> Machine<Int> {
+fn compile_in_time(what: Str, script: Script, plain: Script, inputs: [Text] = []) -> Machine<Int> {
   start = Clock.monotonic()
   _ = tasks.isolated(() => pausable.compile(plain, name: "timed"))
   limit = (Clock.monotonic() - start) * 4 + 100ms
   Console.print("{what} has {limit} to compile")
   tasks.isolated(
     limits: tasks.Limits { cpu: :total(limit) },
-    () => pausable.compile(script, name: "timed"),
+    () => pausable.compile(script, inputs, name: "timed"),
   )
 }
 
@@ -96,8 +96,30 @@ fn many_ways_out() {
   check(machine.states[1_999].ways_out.size == 1_999, "the last pause has a way out for each level")
 }
 
+fn fields(count: Size) -> List<Text> { List.filled_by(count, n => "field {n}") }
+
+// Writes and reads each variable, with only one in use at a time.
+fn one_by_one(names: [Text]) -> Script {
+  pausable.sequence(List.filled_by(names.size, n => {
+    act(n, reads: names[..n].last_items(1), writes: [names[n]])
+  }))
+}
+
+fn wide_step() {
+  names = fields(400_000)
+  plain = one_by_one(names)
+  for are_inputs in [false, true] {
+    (inputs, writes) = if are_inputs { (names[..], names[..0]) } else { (names[..0], names[..]) }
+    script: Script =
+      pausable.sequence([act(0, writes: writes), pause(1), act(2, reads: copy names)])
+    machine = compile_in_time("a wide step with {inputs.size} inputs", script, plain, inputs)
+    check(machine.states.size == 3 and machine.states[1].saves == names, "the pause keeps them all")
+  }
+}
+
 fn main() {
   menu_of_scenes()
   many_exits()
   many_ways_out()
+  wide_step()
 }
