@@ -117,9 +117,40 @@ fn wide_step() {
   }
 }
 
+// Each place that a list of names can be written, with each place that it can be read.
+fn many_names() {
+  names = fields(100_000)
+  plain = one_by_one(names)
+  writers: List<Script> = [act(0, writes: names), pause(0, writes: names)]
+  readers: List<Script> = [
+    act(1, reads: names),
+    branch(1, reads: names),
+    protect([pause(1)], cleanup: [act(1, reads: names)]),
+  ]
+
+  for r, reader in readers {
+    _ = compile_in_time("reader {r} of many inputs", reader, plain, inputs: names)
+    for w, writer in writers {
+      script = pausable.sequence([copy writer, copy reader])
+      _ = compile_in_time("reader {r} after writer {w}", script, plain)
+    }
+  }
+}
+
+// Many steps lead to one that reads the same variable over and over.
+fn rereading(times: Size) -> Script {
+  pausable.sequence([
+    act(0, writes: ["field"]),
+    repeat("menu", [menu(50_000, _ => leave("menu"))]),
+    act(1, reads: List.filled(times, Text("field"))),
+  ])
+}
+
 fn main() {
   menu_of_scenes()
   many_exits()
   many_ways_out()
   wide_step()
+  many_names()
+  _ = compile_in_time("a name that's read many times", rereading(50_000), rereading(1))
 }
