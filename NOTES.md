@@ -22,6 +22,7 @@ None.
     sent, and stored saves are still restored.
 11. No send goes into or out of a block's body or its cleanup.
 12. No send needs a variable that the run's own pause doesn't keep, even if the run was never saved.
+13. The time to compile grows no faster than the README says.
 
 ## Other rules
 **Scripts**

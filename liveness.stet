@@ -29,6 +29,7 @@ pub fn find_needs<Action: Owned + Copy>(states: [State<Action>], entry: Target) 
   edges = edges_into(states)
   var at_entry = List<Text>(), at_pauses = List.filled(states.size, List<Text>())
   by_name = readers_by_name(states)
+  writers = writers_by_name(states, by_name)
   for name, readers in by_name {
     invariant every other: Text {
       at_entry.has(other)
@@ -45,7 +46,7 @@ pub fn find_needs<Action: Owned + Copy>(states: [State<Action>], entry: Target) 
       }
     }
 
-    needing = states_needing(states, edges, name, readers)
+    needing = states_needing(states, edges, name, readers, Set.of(writers.get(name) else []))
     if entry is :state(first) and needing.has(first) { at_entry.push(name) }
     save_at_pauses(edit at_pauses, states, needing, name)
   }
@@ -148,13 +149,47 @@ fn readers_by_name<Action: Owned + Copy>(states: [State<Action>]) -> Map<Text, L
   readers
 }
 
+// Leaves out the variables that nothing reads, since a cleanup's copies could write a great many.
+fn writers_by_name<Action: Owned + Copy>(
+  states: [State<Action>],
+  readers: Map<Text, List<Size>>,
+) -> Map<Text, List<Size>> {
+  claim has_only_writers(result, states)
+  claim every number, state in states { lists_writer(result, readers, number, state.step.writes) }
+
+  var writers = Map<Text, List<Size>>()
+  for number, state in states {
+    invariant has_only_writers(writers, states)
+    invariant every done in 0..number {
+      lists_writer(writers, readers, done, states[done].step.writes)
+    }
+
+    for index, name in state.step.writes {
+      invariant has_only_writers(writers, states)
+        and lists_writer(writers, readers, number, state.step.writes[..index])
+      invariant every done in 0..number {
+        lists_writer(writers, readers, done, states[done].step.writes)
+      }
+
+      if readers.has(name) { writers.get_or_insert(name, []).push(number) }
+    }
+  }
+
+  writers
+}
+
 fn states_needing<Action: Owned + Copy>(
   states: [State<Action>],
   edges: [List<Edge>],
   name: Text,
   readers: [Size],
+  writers: Set<Size>,
 ) -> Set<Size> {
   proved require are_edges(edges, states, states.size) and are_readers(readers, states, name)
+  proved require every number, state in states {
+    writers.has(number) == state.step.writes.has(name)
+  }
+
   claim terminates
   claim every number in result { number < states.size }
   claim every number in 0..states.size {
@@ -165,7 +200,7 @@ fn states_needing<Action: Owned + Copy>(
     may_read_now(states, reader, name)
   }
 
-  var found = Set.of(readers), pending = copy readers
+  var found = Set.of(readers), pending = found.keys()
   while pending.pop() is some(number) {
     decreases states.size - found.size + pending.size
     invariant every reader in readers { found.has(reader) }
@@ -191,7 +226,7 @@ fn states_needing<Action: Owned + Copy>(
         }
       }
 
-      if edge.was_done and states[edge.from].step.writes.has(name) { continue }
+      if edge.was_done and writers.has(edge.from) { continue }
       proof may_read_back(states, edge, number, name)
       if found.add(edge.from) { pending.push(edge.from) }
     }

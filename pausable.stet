@@ -166,8 +166,9 @@ pub fn compile<Action: Owned + Copy>(
   }
 
   needs = liveness.find_needs(states, entry)
+  given = Set.of(inputs)
   for variable in needs.at_entry {
-    if not inputs.has(variable) { fail :unset_variable(variable) }
+    if not given.has(variable) { fail :unset_variable(variable) }
   }
 
   spec bare = states

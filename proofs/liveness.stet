@@ -64,6 +64,30 @@ spec fn lists_reader(by_name: Map<Text, List<Size>>, number: Int, names: [Text])
   }
 }
 
+spec fn has_only_writers<Action: Owned + Copy>(
+  by_name: Map<Text, List<Size>>,
+  states: [State<Action>],
+) -> Bool {
+  every name, writers in by_name {
+    every number in writers {
+      number < states.size and states[number].step.writes.has(name)
+    }
+  }
+}
+
+spec fn lists_writer(
+  by_name: Map<Text, List<Size>>,
+  readers: Map<Text, List<Size>>,
+  number: Int,
+  names: [Text],
+) -> Bool {
+  every name in names {
+    if readers.has(name) {
+      by_name.get(name) is some(writers) and any writer in writers { writer == number }
+    }
+  }
+}
+
 // Whether an edge's source is in `found`, if the variable's value lasts along that edge.
 spec fn is_followed<Action: Owned + Copy>(
   states: [State<Action>],
