@@ -495,6 +495,8 @@ fn protected<Action: Owned + Copy>(
   for index, placement in copies {
     invariant nodes.size == body.nodes.size + index * cleanup.nodes.size
     invariant inner.puts(body.nodes, nodes) and links_are_inside(nodes, size)
+
+    // Each copy so far is where its placement says.
     invariant every done in 0..index { copies[done].puts(cleanup.nodes, nodes) }
     invariant only_cancels(nodes)
     invariant every exit: Exit {

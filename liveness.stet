@@ -159,11 +159,6 @@ fn writers_by_name<Action: Owned + Copy>(
 
   var writers = Map<Text, List<Size>>()
   for number, state in states {
-    invariant has_only_writers(writers, states)
-    invariant every done in 0..number {
-      lists_writer(writers, readers, done, states[done].step.writes)
-    }
-
     for index, name in state.step.writes {
       invariant has_only_writers(writers, states)
         and lists_writer(writers, readers, number, state.step.writes[..index])

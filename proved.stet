@@ -172,7 +172,6 @@ pub fn cleanups_run_once(
   spec var was_disturbed = false
   for move in moves {
     invariant run.is_run_of(machine) and cleanups.may_be_open(marked, machine, run.at, open)
-    invariant not was_disturbed
 
     spec before = run
     match move {

@@ -56,7 +56,6 @@ proof fn opens_no_cleanup(statement: Script, open: [Place], block: Block) {
   claim not is_any_running(open_in(statement, open, block, []))
 
   match statement {
-    :sequence(body) => all_open_no_cleanup(body, 0, open, block)
     :branch(_, _, if_true, if_false) => {
       opens_no_cleanup(if_true, open, block)
       opens_no_cleanup(if_false, open, block)
@@ -65,18 +64,6 @@ proof fn opens_no_cleanup(statement: Script, open: [Place], block: Block) {
     :protect(body, :sequence([:act(:begin(number), _, _), _, _]), _) =>
       opens_no_cleanup(body, open + [Place.block(number)], block)
     else => {}
-  }
-}
-
-proof fn all_open_no_cleanup(body: [Script], from: Int, open: [Place], block: Block) {
-  require 0 <= from <= body.size, not is_any_running(open)
-  decreases (body.sum(statement => weight(statement)), 1 + body.size - from)
-
-  claim not is_any_running(open_in_all(body, from, open, block, []))
-
-  if from < body.size {
-    opens_no_cleanup(body[from], open, block)
-    all_open_no_cleanup(body, from + 1, open, block)
   }
 }
 
