@@ -158,7 +158,7 @@ test "a run that's sent about runs its cleanups as written, and never loses a ca
 }
 
 // Most of these have a block or a cleanup that's empty, or that starts with an exit.
-test "so do the cleanups of every small script" {
+test "the cleanups of every small script run exactly once and to their ends, innermost first" {
   var rng = random.new(1), compiled = 0
   leaves: List<Script> = [
     :pause("wait", [], none),

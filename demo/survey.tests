@@ -13,7 +13,7 @@ test "the lock is released once, whether the survey is answered or given up" {
   expect run.request() == if is_answered { :finished } else { :canceled }
 }
 
-test "it's released once after any steps, whichever are canceled or given up" (seed: u64) {
+test "the lock is released once, whichever steps are canceled or given up" (seed: u64) {
   var rng = random.new(seed)
   for _ in 0..10 {
     cleanup = then_unlock([samples.script(edit rng)])

@@ -1,11 +1,8 @@
 import json
-import pausable { Machine, ScriptError, Stepper, act, finish, pause, protect }
+import pausable { ScriptError, Stepper, act, finish, pause, protect }
 import random { Rng }
+import ./runs { named }
 import ./samples { Script }
-
-fn named(take body: List<Script>) -> Machine<Text> {
-  pausable.compile(pausable.sequence(body), name: "script")
-}
 
 test "a label needs a name, even where it can't be reached" {
   labeled: Script = each(pause("wait", label: ""), protect([], [], label: ""))
@@ -16,19 +13,20 @@ test "a label needs a name, even where it can't be reached" {
 
 test "a label is written once, on a pause or a block" {
   labeled: List<Script> = [pause("wait", label: "a"), protect([], [], label: "a")]
-  expect named([each(labeled), finish(), each(labeled)]) fails :duplicate_label("a")
-  expect named([pause("wait", label: "a"), pause("wait", label: "A")]).states.size == 2
+  expect named("script", [each(labeled), finish(), each(labeled)]) fails :duplicate_label("a")
+  expect named("script", [pause("wait", label: "a"), pause("wait", label: "A")]).states.size == 2
 }
 
 test "each block around a labeled pause needs a label" {
   inner: Script = protect([pause("wait", label: "a")], [], label: "inner")
-  expect named([protect([finish(), inner], [])]) fails :in_unlabeled_block("a")
-  expect named([protect([], [inner])]) fails :in_unlabeled_block("a")
+  expect named("script", [protect([finish(), inner], [])]) fails :in_unlabeled_block("a")
+  expect named("script", [protect([], [inner])]) fails :in_unlabeled_block("a")
 }
 
 test "a block needs no label if no pause in it has one" {
   inner: Script = protect([pause("wait")], [], label: "inner")
-  expect named([protect([inner], [act("close")]), pause("wait", label: "a")]).states.size == 4
+  expect named("script", [protect([inner], [act("close")]), pause("wait", label: "a")]).states.size
+    == 4
 }
 
 test "names and labels change neither the states' steps and links nor the shape" (seed: u64) {
@@ -50,7 +48,7 @@ test "a save at a labeled pause has its blocks, and why each cleanup is running"
   inner: Script = protect([act("flush")], [pause("wait", label: "bye")], label: "inner")
   middle: Script = protect([act("work"), :leave("x")], [inner], label: "middle")
   var run: Stepper<Text, Int> =
-    named([pausable.repeat("x", [protect([middle], [], label: "outer")])]).start()
+    named("script", [pausable.repeat("x", [protect([middle], [], label: "outer")])]).start()
   run.advance()
   run.advance()
 
@@ -64,7 +62,7 @@ test "a save at a labeled pause has its blocks, and why each cleanup is running"
 }
 
 test "a save at an unlabeled pause has no position, even in a labeled block" {
-  run: Stepper<Text, Int> = named([protect([pause("wait")], [], label: "a")]).start()
+  run: Stepper<Text, Int> = named("script", [protect([pause("wait")], [], label: "a")]).start()
   expect run.save().position is none
 }
 
@@ -74,7 +72,8 @@ fn labeled_block(label: Text, in_cleanup: Bool) -> pausable.Enclosure {
 
 test "an unlabeled pause has its nearest block, and its ways out if that block is labeled" {
   inner: Script = protect([pause("inner")], [])
-  machine = named([pause("top"), protect([pause("body")], [pause("bye"), inner], label: "a")])
+  machine =
+    named("script", [pause("top"), protect([pause("body")], [pause("bye"), inner], label: "a")])
   expect machine.states.map(state => (state.step.action, state.enclosure, state.ways_out)) == [
     ("top", :no_block, []),
     ("body", labeled_block("a", in_cleanup: false), []),

@@ -33,7 +33,7 @@ test "a script that's too deep for the stack is refused" {
   expect pausable.compile(script, max_states: 10) fails :too_deep(10_000)
 }
 
-test "it's refused wherever the nesting is" {
+test "a script that's too deep is refused wherever the nesting is" {
   expect pausable.compile(nested(each(Slot.all), 200_000)) fails :too_deep(10_000)
 }
 

@@ -1,12 +1,10 @@
 // Saves of the script "order", carried over to edited versions of it.
 
-import bytes
 import codec
 import json
-import pausable { EditReport, Machine, Refusal, Saved, Stepper, act, finish, pause, protect }
+import pausable { EditReport, Machine, Refusal, Saved, act, finish, pause, protect }
+import ./runs { Run, from_bytes, labeled, named, play, stored, waiting_at }
 import ./samples { Script }
-
-type Run = Stepper<Text, Text>
 
 // The script's parts, for an edit to replace.
 data Order {
@@ -17,8 +15,6 @@ data Order {
   cleanup: List<Script> = [act("release", reads: ["hold"]), labeled("bye")],
   block: Text? = "stock",
 }
-
-fn labeled(word: Text, take writes: List<Text> = []) -> Script { pause(word, writes, label: word) }
 
 fn Order.stock(self) -> Script { protect(@paying + @shipping, @cleanup, label: @block) }
 
@@ -44,68 +40,37 @@ const coupon = Order {
 
 const early = Order { shipping: [labeled("ship"), finish()] }
 
-fn answer(edit run: Run) {
-  run.advance(if run.request() == :pause("pay") { ["C1"] } else { [] })
-}
-
-fn waiting_at(word: Text) -> Run {
-  var run: Run = order.machine().start()
-  run.advance(["H1"])
-  while run.request() != :pause(word) { answer(edit run) }
-  run
-}
-
-// Answers each request until the script ends, and lists them.
-fn rest_of(take stepper: Run) -> Text {
-  var run = stepper, text = ""
-  loop {
-    match run.request() {
-      :act(action, values) | :test(action, values) => text.add(([action] + values).join(" "))
-      :pause(action) => text.add(action)
-      :finished | :canceled => return "{text}{run.at}"
-    }
-
-    text.add(", ")
-    answer(edit run)
-  }
-}
-
-fn from_bytes(data: [u8]) -> Saved<Text> {
-  bytes.try_decode<Saved<Text>>(data) else panic("it isn't a save")
-}
-
-// The run's save, after a trip through JSON or bytes.
-fn stored(run: Run) -> Saved<Text> {
-  each(json.decode<Saved<Text>>(json.encode(run.save())), from_bytes(bytes.encode(run.save())))
-}
+fn at_pay() -> Run { waiting_at(order.machine(), "pay", ["H1"]) }
 
 test "a restored run follows the edited script from its pause" {
-  var run = longer.machine().restore(stored(waiting_at("pay")))
-  expect rest_of(run) == "pay, charge C1, receipt, ship, release H1, restock, bye, thank, finished"
-  run.cancel()
-  expect rest_of(run) == "release H1, restock, bye, canceled"
+  var run = longer.machine().restore(stored(at_pay())), canceled = copy run
+  expect play(edit run, ["C1"])
+    == "pay, charge C1, receipt, ship, release H1, restock, bye, thank, finished"
+  canceled.cancel()
+  expect play(edit canceled) == "release H1, restock, bye, canceled"
 }
 
 test "a save follows its label when two like pauses are swapped" {
-  first = pausable.compile(pausable.sequence([labeled("a"), labeled("b")]), name: "pair")
-  swapped = pausable.compile(pausable.sequence([labeled("b"), labeled("a")]), name: "pair")
+  first = named("pair", [labeled("a"), labeled("b")])
+  swapped = named("pair", [labeled("b"), labeled("a")])
   expect swapped.shape == first.shape
-  expect rest_of(swapped.restore(stored(first.start()))) == "a, finished"
+  var run = swapped.restore(stored(first.start()))
+  expect play(edit run) == "a, finished"
 }
 
 test "fallbacks fill only the variables that a save lacks" {
-  saved = stored(waiting_at("pay"))
+  saved = stored(at_pay())
   expect coupon.machine().restore(saved) fails :missing_variables(["coupon", "zone"])
 
   fallbacks: Map<Text, Text> = Map.of_pairs([("zone", "EU"), ("coupon", "none"), ("hold", "H9")])
-  expect rest_of(coupon.machine().restore(saved, fallbacks))
-    == "pay, charge C1 EU none, ship, release H1, bye, thank, finished"
+  var run = coupon.machine().restore(saved, fallbacks)
+  expect play(edit run, ["C1"]) == "pay, charge C1 EU none, ship, release H1, bye, thank, finished"
 }
 
 test "variables and fallbacks that the pause doesn't keep are dropped" {
   edited = Order { cleanup: [act("release"), labeled("bye")] }.machine()
   fallbacks: Map<Text, Text> = Map.of_pairs([("zone", "EU")])
-  run = edited.restore(stored(waiting_at("pay")), fallbacks)
+  run = edited.restore(stored(at_pay()), fallbacks)
   expect run.save().variables.is_empty()
 }
 
@@ -116,28 +81,30 @@ test "a save is refused if the blocks around its pause have changed" {
     Order { paying: [], cleanup: order.paying + order.cleanup }.machine(),
   )
 
-  expect edited.restore(stored(waiting_at("pay"))) fails :different_blocks
+  expect edited.restore(stored(at_pay())) fails :different_blocks
 }
 
 test "a save is refused if its pause is gone or can't be reached" {
   paying: List<Script> = each([], [finish()] + order.paying)
-  expect Order { paying }.machine().restore(stored(waiting_at("pay"))) fails :no_such_pause("pay")
+  expect Order { paying }.machine().restore(stored(at_pay())) fails :no_such_pause("pay")
 }
 
 test "a save is refused by a script with another name, or none" {
-  saved = stored(waiting_at("pay"))
+  saved = stored(at_pay())
   expect Order { name: "refund" }.machine().restore(saved) fails :different_name
   expect pausable.compile(pause("pay")).restore(saved) fails :different_name
   expect order.machine().restore(Saved { ..saved, name: none }) fails :different_name
 }
 
 test "a save in a cleanup needs a run that gets there by the same way out" {
-  var run = waiting_at("bye")
-  expect rest_of(longer.machine().restore(run.save())) == "bye, thank, finished"
+  var run = waiting_at(order.machine(), "bye", ["H1", "C1"])
+  var restored = longer.machine().restore(run.save())
+  expect play(edit restored) == "bye, thank, finished"
   expect early.machine().restore(run.save()) fails :different_way_out
 
   run.cancel()
-  expect rest_of(each(longer, early).machine().restore(stored(run))) == "bye, canceled"
+  restored = each(longer, early).machine().restore(stored(run))
+  expect play(edit restored) == "bye, canceled"
 }
 
 test "the script's labels are checked once, however many copies its cleanup has" {
@@ -161,12 +128,12 @@ test "a save from before labels goes by shape, and by label once it's saved agai
 
   expect longer.machine().restore(saved) fails :different_script
   run = order.machine().restore(saved)
-  expect run.save() == waiting_at("pay").save()
+  expect run.save() == at_pay().save()
   expect longer.machine().restore(run.save()).request() == :pause("pay")
 }
 
 test "a labeled save's shape and state number are ignored, and saving again renews them" {
-  saved = Saved { ..waiting_at("pay").save(), shape: "", state: 1 << 50 }
+  saved = Saved { ..at_pay().save(), shape: "", state: 1 << 50 }
   expect longer.machine().restore(saved).save()
     == Saved { ..saved, shape: longer.machine().shape, state: 2 }
 }
@@ -177,7 +144,7 @@ fn refusals(edited: Order, fallbacks: [Text] = []) -> List<Refusal> {
   report.refusals
 }
 
-test "the check lists the pauses whose saves an edit would refuse" {
+test "check_edit lists the pauses whose saves an edit would refuse" {
   expect refusals(each(order, longer)) == []
   expect refusals(coupon)
     == [Refusal { label: "pay", reason: :missing_variables(["coupon", "zone"]) }]
@@ -186,12 +153,12 @@ test "the check lists the pauses whose saves an edit would refuse" {
   expect refusals(early) == [Refusal { label: "bye", reason: :different_way_out }]
 }
 
-test "it lists each pause once, sorted by label" {
+test "check_edit lists each pause once, sorted by label" {
   expect refusals(Order { name: "refund" })
     == ["bye", "pay", "ship"].map(label => Refusal { label, reason: :different_name })
 }
 
-test "it says whether saves at unlabeled pauses would be refused" {
+test "check_edit says whether saves at unlabeled pauses would be refused" {
   earlier = Order { shipping: [pause("ship")] }
   expect pausable.check_edit(
     earlier.machine(),
@@ -212,13 +179,13 @@ fn leaving(take after_end: List<Script>, take after_leave: List<Script>) -> Mach
   pausable.compile(pausable.sequence([round] + after_leave), ["a", "b", "c"], name: "order")
 }
 
-test "it names all the variables that any of a pause's saves lacks" {
+test "check_edit names all the variables that any of a pause's saves lacks" {
   edited = leaving([act("x", reads: ["c", "b"])], [act("y", reads: ["a", "c"])])
   expect pausable.check_edit(leaving([], []), edited).refusals
     == [Refusal { label: "bye", reason: :missing_variables(["a", "b", "c"]) }]
 }
 
-test "a way out comes before variables, whichever save it's for" {
+test "check_edit names a way out before missing variables, whichever save it's for" {
   exit: Script = each(pausable.leave("x"), pausable.sequence([]))
   block: Script = protect([exit], [labeled("bye"), act("x", reads: ["a"])], label: "b")
   edited = pausable.compile(pausable.repeat("x", [block]), ["a"], name: "order")

@@ -1,20 +1,12 @@
 // Runs that are sent to a labeled pause.
 
-import json
-import pausable { Machine, Saved, SendError, Stepper }
+import pausable { Machine, Saved, SendError }
 import pausable { act, branch, finish, leave, pause, protect, repeat }
 import random
 import ./edits { Version, nesting }
 import ./model { Waiting }
+import ./runs { Run, labeled, named, play, waiting_at }
 import ./samples { Script }
-
-type Run = Stepper<Text, Text>
-
-fn labeled(word: Text, take writes: List<Text> = []) -> Script { pause(word, writes, label: word) }
-
-fn named(name: Text, take body: List<Script>) -> Machine<Text> {
-  pausable.compile(pausable.sequence(body), name: name)
-}
 
 fn signup() -> Machine<Text> {
   named("signup", [
@@ -47,35 +39,6 @@ fn order() -> Machine<Text> {
   ])
 }
 
-// Replies until the script ends or waits at `stop`, and lists the requests. Each test, and each
-// step that writes, uses up one answer.
-fn play(edit run: Run, answers: [Text] = [], stop: Text? = none) -> Text {
-  var text = "", left = answers
-  while run.at is :state(number) {
-    match run.request() {
-      :act(action, values) | :test(action, values) => text.add(([action] + values).join(" "))
-      :pause(action) if stop == action => return text
-      :pause(action) => text.add(action)
-      :finished | :canceled => panic("it's at a state")
-    }
-
-    text.add(", ")
-    step = run.states[number].step
-    count = if step.kind is :test { 1 } else { step.writes.size }
-    if step.kind is :test { run.decide(left[0] == "true") } else { run.advance(left[..count]) }
-    left = left[count..]
-  }
-
-  "{text}{run.at}"
-}
-
-// A run that's waiting at a pause, which may have been saved there and restored.
-fn waiting_at(machine: Machine<Text>, word: Text, answers: [Text] = []) -> Run {
-  var run: Run = machine.start()
-  _ = play(edit run, answers, stop: word)
-  each(run, machine.restore(json.decode<Saved<Text>>(json.encode(run.save()))))
-}
-
 fn at_confirm() -> Run { waiting_at(signup(), "confirm", ["Ada", "Oslo"]) }
 
 test "a run that's sent back saves and carries on like one that's there for the first time" {
@@ -86,7 +49,7 @@ test "a run that's sent back saves and carries on like one that's there for the 
   expect play(edit run, ["Rome"]) == "city, confirm, register Ada Rome, finished"
 }
 
-test "it can be sent again at once, and then performs the steps again" {
+test "a run can be sent again at once, and then performs the steps again" {
   var run = at_confirm()
   run.send_to("city")
   run.send_to("name")
@@ -125,7 +88,7 @@ test "a run that has ended can't be sent" {
   expect run.request() == end
 }
 
-test "nor can one that's at an action or a test" {
+test "a run that's at an action or a test can't be sent" {
   var run = waiting_at(signup(), "name")
   run.advance(["Ada"])
   expect run.send_to(each("name", "City")) fails :not_paused
@@ -137,7 +100,7 @@ test "nor can one that's at an action or a test" {
   expect run.request() == :test("more", [])
 }
 
-test "the label has to be that of a pause that can be reached" {
+test "a send's label has to be that of a pause that can be reached" {
   var run = at_confirm()
   expect run.send_to("City") fails :no_such_pause("City")
   expect run.request() == :pause("confirm")
@@ -187,20 +150,34 @@ fn visit() -> Machine<Text> {
   ])
 }
 
+const visit_pauses: List<Text> = ["a0", "a1", "b0", "b1", "c0", "d0", "d1", "e1", "f1", "g0", "h0"]
+const visit_labels: List<Text> = ["a1", "b1", "d1", "e1", "f1"]
+
 test "a run can't be sent into or out of a block or a cleanup" {
-  from: Text = each("a0", "a1", "b0", "b1", "c0", "d0", "d1", "e1", "f1", "g0", "h0")
-  to: Text = each("a1", "b1", "d1", "e1", "f1")
+  from = each(visit_pauses)
+  to = each(visit_labels.filter(label => label[0] != from[0]))
   var run = waiting_at(visit(), from)
-  if from[0] != to[0] {
-    expect run.send_to(to) fails :different_blocks
-    expect run.request() == :pause(from)
-  } else if from == "d0" {
-    expect run.send_to(to) fails :in_cleanup
-    expect run.request() == :pause(from)
-  } else {
-    run.send_to(to)
-    expect run.request() == :pause(to)
-  }
+  expect run.send_to(to) fails :different_blocks
+  expect run.request() == :pause(from)
+}
+
+test "a run can be sent within a block's body, or outside all blocks" {
+  from: Text = each("a0", "a1", "b0", "b1", "e1")
+  to = each(visit_labels.filter(label => label[0] == from[0]))
+  var run = waiting_at(visit(), from)
+  run.send_to(to)
+  expect run.request() == :pause(to)
+}
+
+test "a run in a cleanup can be sent to its own pause and no other" {
+  own: Text = each("d1", "f1")
+  var run = waiting_at(visit(), own)
+  run.send_to(own)
+  expect run.request() == :pause(own)
+
+  run = waiting_at(visit(), "d0")
+  expect run.send_to("d1") fails :in_cleanup
+  expect run.request() == :pause("d0")
 }
 
 test "a run that's sent to its own pause in a cleanup goes the same way after it" {
@@ -229,13 +206,13 @@ test "a send can't skip a cleanup's refund" {
   expect play(edit run) == "notice, refund, bye, done, finished"
 }
 
-test "nor can it repeat the refund" {
+test "a send can't repeat a cleanup's refund" {
   var run = waiting_at(deposit(), "bye")
   expect run.send_to("notice") fails :in_cleanup
   expect play(edit run) == "bye, done, finished"
 }
 
-test "nor can it skip the refund of a run that was canceled before the cleanup or during it" {
+test "a send can't skip the refund of a run that was canceled before the cleanup or during it" {
   var run = waiting_at(deposit(), each("pick", "notice"))
   run.cancel()
   expect run.send_to("bye") fails :in_cleanup
