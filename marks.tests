@@ -1,7 +1,8 @@
 // Watches the requests of marked scripts, so it doesn't depend on any idea of how a script is run.
 
 import random { Rng }
-import ./pausable { Machine, Step, Stepper }
+import ./pausable { Machine, Stepper }
+import ./tests/model { give_reply }
 import ./tests/samples { Reply, Script }
 
 // The blocks whose cleanups are owed, and the cleanups that are running, with the innermost last.
@@ -26,15 +27,6 @@ fn Watcher.see(edit self, mark: Mark<Text>, reply: Reply) {
   }
 }
 
-fn send<Action: Owned + Copy>(edit run: Stepper<Action, Int>, step: Step<Action>, reply: Reply) {
-  match reply {
-    :cancel => run.cancel()
-    :give_up => run.give_up()
-    _ if step.kind is :test => run.decide(reply is :yes)
-    _ => run.advance(List.filled(step.writes.size, 0))
-  }
-}
-
 fn start<Action: Owned + Copy>(machine: Machine<Action>) -> Stepper<Action, Int> {
   machine.start(List.filled(samples.variables.size, 0))
 }
@@ -50,7 +42,7 @@ fn watch_from(take stepper: Stepper<Mark<Text>, Int>, take so_far: Watcher, repl
     :state(number) = run.at else break
     step = run.states[number].step
     watcher.see(step.action, reply)
-    send(edit run, step, reply)
+    give_reply(edit run, reply)
   }
 
   expect run.at is not :state(_) and watcher.open == []
@@ -75,12 +67,12 @@ fn watch_beside(plain: Machine<Text>, copied: Machine<Mark<Text>>, replies: [Rep
     twin_step = copied.states[twin_number].step
     expect twin_step.action is :work(action, _) and action == step.action
     watcher.see(twin_step.action, reply)
-    send(edit run, step, reply)
-    send(edit twin, twin_step, reply)
+    give_reply(edit run, reply)
+    give_reply(edit twin, reply)
   }
 }
 
-fn check(script: Script, tries: Int, edit rng: Rng) {
+fn watch_both(script: Script, tries: Int, edit rng: Rng) {
   plain = pausable.compile(script, samples.variables)
   twin = pausable.compile(marked(script), samples.variables)
   for _ in 0..tries {
@@ -91,7 +83,7 @@ fn check(script: Script, tries: Int, edit rng: Rng) {
 
 test "each entered cleanup runs exactly once and to its end, innermost first" (seed: u64) {
   var rng = random.new(seed)
-  check(samples.script(edit rng), 10, edit rng)
+  watch_both(samples.script(edit rng), 10, edit rng)
 }
 
 // The blocks' labels, in the order that `marked` numbers them from 1.
@@ -125,7 +117,7 @@ test "a run that's carried over an edit owes just the cleanups that it did befor
       }
 
       watcher.see(step.action, reply)
-      send(edit run, step, reply)
+      give_reply(edit run, reply)
     }
   }
 }
@@ -148,7 +140,7 @@ test "a run that's sent about runs its cleanups as written, and never loses a ca
       :state(number) = run.at else break
       step = machine.states[number].step
       watcher.see(step.action, reply)
-      send(edit run, step, reply)
+      give_reply(edit run, reply)
       was_stopped = was_stopped or reply is :cancel | :give_up
     }
 
@@ -170,7 +162,7 @@ test "the cleanups of every small script run exactly once and to their ends, inn
   for script in samples.all_scripts(leaves, 6) {
     _ = pausable.compile(script) catch _ { continue }
     compiled += 1
-    check(script, 5, edit rng)
+    watch_both(script, 5, edit rng)
   }
 
   expect compiled > 1_000

@@ -2,13 +2,10 @@
 
 import tasks
 import ../pausable { Statement, Stepper, act, branch, pause, protect }
+import ./checks { check }
 
 type Script = Statement<Int>
 type Run = Stepper<Int, Int>
-
-fn check(is_true: Bool, what: Str) {
-  if not is_true { panic("expected that {what}") }
-}
 
 fn long_script(blocks: Size) {
   script: Script = pausable.sequence(List.filled_by(blocks, n => {

@@ -4,12 +4,9 @@
 import tasks
 import ../pausable { Machine, ScriptError, Statement, Stepper }
 import ../pausable { act, again, branch, finish, leave, pause, protect, repeat }
+import ./checks { check }
 
 type Script = Statement<Int>
-
-fn check(is_true: Bool, what: Str) {
-  if not is_true { panic("expected that {what}") }
-}
 
 // The plain script is timed by the clock and the other by CPU time, so a busy machine doesn't make
 // this fail.

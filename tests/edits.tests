@@ -1,40 +1,15 @@
 // Tries every save of a random script on an edited version. What should happen is worked out with
 // the interpreter, by playing both trees.
 
-import pausable { EditReport, Machine, Refusal, RestoreError, Saved }
+import pausable { EditReport, Refusal, RestoreError, Saved }
 import random
 import ./model { Waiting }
-import ./samples { Reply, Script }
-
-// `pauses` has each way to be waiting at a pause, with some replies that lead there.
-pub data Version { machine: Machine<Text>, pauses: Map<Waiting, List<Reply>> }
-
-pub fn Version.new(script: Script, name: Text) -> Version {
-  machine = pausable.compile(script, samples.variables, name: name)
-  var found = Map<Waiting, List<Reply>>(), pending = Deque<List<Reply>>()
-  pending.push_back([])
-  while pending.pop_front() is some(replies) {
-    waiting = model.waiting_after(script, replies) else continue
-    if found.has(waiting) { continue }
-    for reply in Reply.all { pending.push_back(replies + [reply]) }
-    found[waiting] = replies
-  }
-
-  found.retain((waiting, _) => waiting.is_pause)
-  Version { machine, pauses: found }
-}
-
-pub fn Version.save_after(self, replies: [Reply]) -> Saved<Int> {
-  model.run_after(@machine, replies).save()
-}
-
-pub fn nesting(waiting: Waiting) -> List<(Text?, Bool)> {
-  waiting.blocks.map(block => (block.label, block.way_out is none))
-}
+import ./samples
+import ./versions { Version, nesting }
 
 // Returns the save that the restored run should make at once. That's the one of a real run of the
 // edited script, apart from its values.
-fn expected_save(
+fn save_after_restoring(
   edited: Version,
   waiting: Waiting,
   saved: Saved<Int>,
@@ -47,14 +22,8 @@ fn expected_save(
   if nesting(candidates[0]) != nesting(waiting) { fail :different_blocks }
   same =
     candidates.first_where(other => other.blocks == waiting.blocks) else fail :different_way_out
-  real = edited.save_after(edited.pauses[same]) catch _ { panic("the replies lead to a pause") }
-
-  kept = real.variables.keys().sorted()
-  missing = kept.filter(name => not saved.variables.has(name) and not fallbacks.has(name))
-  if not missing.is_empty() { fail :missing_variables(missing) }
-  Saved {
-    ..real,
-    variables: Map.of(kept, name => (name, saved.variables.get(name) else fallbacks[name])),
+  edited.save_at(same, name => saved.variables.get(name) else fallbacks.get(name)) catch missing {
+    fail :missing_variables(missing.names)
   }
 }
 
@@ -83,7 +52,7 @@ fn summary(label: Text, reasons: [RestoreError]) -> Refusal {
 fn compare(earlier: Version, edited: Version, fallbacks: Map<Text, Int>) -> List<Int> {
   var reasons = Map<Text, List<RestoreError>>(), refuses_unlabeled = false, ranks = List<Int>()
   for waiting, replies in earlier.pauses {
-    saved = earlier.save_after(replies)
+    saved = model.run_after(earlier.machine, replies).save()
     expect earlier.machine.restore(saved, fallbacks).save() == saved
 
     label = waiting.label else {
@@ -97,7 +66,7 @@ fn compare(earlier: Version, edited: Version, fallbacks: Map<Text, Int>) -> List
       continue
     }
 
-    expected = expected_save(edited, waiting, saved, fallbacks) catch reason {
+    expected = save_after_restoring(edited, waiting, saved, fallbacks) catch reason {
       expect edited.machine.restore(saved, fallbacks) fails RestoreError(given) and given == reason
       ranks.push(rank(reason))
       reasons.get_or_insert(label, []).push(reason)

@@ -33,7 +33,7 @@ test "names and labels change neither the states' steps and links nor the shape"
   var rng = random.new(seed)
   script = samples.script(edit rng)
   plain = pausable.compile(script, samples.variables)
-  labeled = pausable.compile(samples.labeled(script), samples.variables, name: "script")
+  labeled = pausable.compile(samples.with_labels(script), samples.variables, name: "script")
   expect labeled.listing(action => action) == plain.listing(action => action)
   expect labeled.shape == plain.shape
 }

@@ -145,9 +145,14 @@ fn describe(run: Run) -> Text {
   }
 }
 
-fn send(edit run: Run, machine: pausable.Machine<Text>, reply: Reply, turn: Int) {
+// Gives a reply of any kind to the step that the run is at, with the values of that turn.
+pub fn give_reply<Action: Owned + Copy>(
+  edit run: Stepper<Action, Int>,
+  reply: Reply,
+  turn: Int = 0,
+) {
   :state(number) = run.at else panic("the script has ended")
-  step = machine.states[number].step
+  step = run.states[number].step
   match reply {
     :cancel => run.cancel()
     :give_up => run.give_up()
@@ -158,7 +163,7 @@ fn send(edit run: Run, machine: pausable.Machine<Text>, reply: Reply, turn: Int)
 
 pub fn run_after(machine: pausable.Machine<Text>, replies: [Reply]) -> Stepper<Text, Int> {
   var run: Run = machine.start(inputs)
-  for turn, reply in replies { send(edit run, machine, reply, turn) }
+  for turn, reply in replies { give_reply(edit run, reply, turn) }
   run
 }
 
@@ -178,7 +183,7 @@ pub fn step_through(
       run = machine.restore(saved else panic("it was just written"))
     }
 
-    send(edit run, machine, reply, turn)
+    give_reply(edit run, reply, turn)
     log.push(describe(run))
   }
 
@@ -189,7 +194,7 @@ test "the states ask for the same steps, with the same values, as the script" (s
   var rng = random.new(seed)
   script = samples.script(edit rng)
   machine = pausable.compile(script, samples.variables)
-  labeled = pausable.compile(samples.labeled(script), samples.variables, name: "script")
+  labeled = pausable.compile(samples.with_labels(script), samples.variables, name: "script")
   for _ in 0..10 {
     replies = samples.replies(edit rng)
     expected = interpret(script, replies)

@@ -135,7 +135,7 @@ pub fn with_parts(script: Script, take inner: List<Script>) -> Script {
 }
 
 // Labels each pause with its action, and each block with a number.
-pub fn labeled(script: Script) -> Script {
+pub fn with_labels(script: Script) -> Script {
   var blocks = 0
   label_all(script, edit blocks)
 }
@@ -163,7 +163,7 @@ pub fn versions(edit rng: Rng) -> (Script, Script) {
     count: 1_000_000,
   }
 
-  earlier = writer.without_some_labels(labeled(script(edit rng)))
+  earlier = writer.without_some_labels(with_labels(script(edit rng)))
   (earlier, writer.edited(earlier, odds: [4, 12, 40][rng.below(3)]))
 }
 

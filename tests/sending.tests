@@ -3,10 +3,10 @@
 import pausable { Machine, Saved, SendError }
 import pausable { act, branch, finish, leave, pause, protect, repeat }
 import random
-import ./edits { Version, nesting }
 import ./model { Waiting }
 import ./runs { Run, labeled, named, play, waiting_at }
 import ./samples { Script }
+import ./versions { Version, nesting }
 
 fn signup() -> Machine<Text> {
   named("signup", [
@@ -251,7 +251,7 @@ test "a block's body in a cleanup is in that cleanup, which comes before missing
 
 // Returns the save that a sent run should make at once. That's the one of a run which the
 // interpreter brings to the pause, apart from its values.
-fn expected_save(version: Version, from: Waiting, saved: Saved<Int>, label: Text) -> Saved<Int>
+fn save_after_sending(version: Version, from: Waiting, saved: Saved<Int>, label: Text) -> Saved<Int>
     fails SendError {
   candidates = version.pauses.keys().filter(other => other.label == label)
   if candidates.is_empty() { fail :no_such_pause(label) }
@@ -262,12 +262,9 @@ fn expected_save(version: Version, from: Waiting, saved: Saved<Int>, label: Text
 
   same = candidates.first_where(other => other.blocks == from.blocks)
     else panic("a cleanup's pauses can all be reached for the same ways out")
-  real = version.save_after(version.pauses[same]) catch _ { panic("the replies lead to a pause") }
-
-  kept = real.variables.keys().sorted()
-  missing = kept.filter(name => not saved.variables.has(name))
-  if not missing.is_empty() { fail :missing_variables(missing) }
-  Saved { ..real, variables: Map.of(kept, name => (name, saved.variables[name])) }
+  version.save_at(same, name => saved.variables.get(name)) catch missing {
+    fail :missing_variables(missing.names)
+  }
 }
 
 // Tries each pause's action as a label, from each way to be waiting. Returns how those calls ended.
@@ -280,7 +277,7 @@ fn send_everywhere(version: Version) -> List<SendError?> {
     for label in labels {
       for stepper in [unsaved, version.machine.restore(saved)] {
         var run = copy stepper
-        expected = expected_save(version, from, saved, label) catch reason {
+        expected = save_after_sending(version, from, saved, label) catch reason {
           expect run.send_to(label) fails SendError(given) and given == reason
           expect run.save() == saved
           outcomes.push(reason)
