@@ -83,7 +83,7 @@ fn watch_both(script: Script, tries: Int, edit rng: Rng) {
 
 test "each entered cleanup runs exactly once and to its end, innermost first" (seed: u64) {
   var rng = random.new(seed)
-  watch_both(samples.script(edit rng), 10, edit rng)
+  watch_both(samples.script(edit rng), 20, edit rng)
 }
 
 // The blocks' labels, in the order that `marked` numbers them from 1.

@@ -204,24 +204,6 @@ test "the states ask for the same steps, with the same values, as the script" (s
   }
 }
 
-// This only watches the requests, so it doesn't depend on the interpreter's idea of a cleanup.
-test "each entered cleanup runs exactly once, innermost first" (seed: u64) {
-  var rng = random.new(seed)
-  machine = pausable.compile(samples.script(edit rng, is_marked: true), samples.variables)
-  for _ in 0..10 {
-    replies = samples.replies(edit rng)
-    log = step_through(machine, replies)
-    var entered = List<Text>()
-    for turn, line in log {
-      // A step in a cleanup is still requested after a cancel.
-      if turn > 0 and replies[turn - 1] is :cancel and line == log[turn - 1] { continue }
-      if line.strip_prefix("enter ") is some(block) { entered.push(block) }
-      if line.strip_prefix("clean ") is some(block) { expect entered.pop() == block }
-      if line == "finished" or line == "canceled" { expect entered.is_empty() }
-    }
-  }
-}
-
 test "a canceled script never finishes, and giving up each step brings it to an end" (seed: u64) {
   var rng = random.new(seed)
   machine = pausable.compile(samples.script(edit rng), samples.variables)

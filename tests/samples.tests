@@ -9,16 +9,15 @@ pub type Reply = yes | no | cancel | give_up
 
 pub const variables: List<Text> = ["a", "b", "c", "d"]
 
-// Each action has a name of its own. If the script is marked, each protected block begins with an
-// action "enter N", and its cleanup with "clean N". A careless writer sometimes puts an exit where
-// none may go, or leaves out the step that starts a loop.
-type Writer { rng: Rng, is_marked: Bool, is_careless: Bool, count: Int = 0 }
+// Each action has a name of its own. A careless writer sometimes puts an exit where none may go, or
+// leaves out the step that starts a loop.
+type Writer { rng: Rng, is_careless: Bool = false, count: Int = 0 }
 
 // What an exit may name, at some place in a script.
 type Scope { depth: Int, loops: List<Text> = [], can_finish: Bool = true }
 
-pub fn script(edit rng: Rng, is_marked: Bool = false, is_careless: Bool = false) -> Script {
-  var writer = Writer { rng: random.new(u64(rng.below(1 << 60))), is_marked, is_careless }
+pub fn script(edit rng: Rng, is_careless: Bool = false) -> Script {
+  var writer = Writer { rng: random.new(u64(rng.below(1 << 60))), is_careless }
   :sequence(writer.block(Scope { depth: 4 }) + writer.block(Scope { depth: 2 }))
 }
 
@@ -74,13 +73,8 @@ fn Writer.statement(edit self, scope: Scope) -> Script {
       pausable.repeat(name, [first, :sequence(body)])
     }
     else => {
-      var body = @block(scope), cleanup = @block(Scope { depth: scope.depth, can_finish: false })
-      if @is_marked {
-        body.insert(0, pausable.act("enter {number}"))
-        cleanup.insert(0, pausable.act("clean {number}"))
-      }
-
-      pausable.protect(body, cleanup)
+      body = @block(scope)
+      pausable.protect(body, @block(Scope { depth: scope.depth, can_finish: false }))
     }
   }
 }
@@ -156,13 +150,7 @@ fn label_all(script: Script, edit blocks: Int) -> Script {
 // A script with labels on its blocks and most of its pauses, and a version after a few edits. The
 // edited one may not compile.
 pub fn versions(edit rng: Rng) -> (Script, Script) {
-  var writer = Writer {
-    rng: random.new(u64(rng.below(1 << 60))),
-    is_marked: false,
-    is_careless: false,
-    count: 1_000_000,
-  }
-
+  var writer = Writer { rng: random.new(u64(rng.below(1 << 60))), count: 1_000_000 }
   earlier = writer.without_some_labels(with_labels(script(edit rng)))
   (earlier, writer.edited(earlier, odds: [4, 12, 40][rng.below(3)]))
 }
