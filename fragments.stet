@@ -4,9 +4,9 @@
 
 part proofs/fragments, proofs/exits, proofs/copies
 
-import ./faults { has_bad_part, is_empty_loop, is_over_limit, may_exit, may_exit_all, no_replies }
-import ./faults { most_states, times_written, ways_out }
-import ./meaning {
+import ./spec/faults { has_bad_part, is_empty_loop, is_over_limit, may_exit, may_exit_all }
+import ./spec/faults { most_states, no_replies, times_written, ways_out }
+import ./spec/meaning {
   Input, Outcome, after_cleanup, ask, enclosure_of, play, play_all, weight, within,
 }
 import ./pausable { Block, ScriptError, Statement, Step }

@@ -1,8 +1,8 @@
 // Checks a script's labels, and finds the blocks around each. It looks at the tree, so it sees the
 // labels that can't be reached too.
 
-import ./faults { has_label_fault, is_in_unlabeled_block, times_written }
-import ./meaning { has_pause_in }
+import ./spec/faults { has_label_fault, is_in_unlabeled_block, times_written }
+import ./spec/meaning { has_pause_in }
 import ./pausable { Block, ScriptError, Statement }
 
 // Each label has just the nearest block around it, so that deep blocks take little memory.

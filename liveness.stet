@@ -3,7 +3,9 @@
 
 part proofs/liveness
 
-import ./meaning { Future, Reply, after, is_closed, is_target, leads_to_read, may_read, overwrites }
+import ./spec/meaning {
+  Future, Reply, after, is_closed, is_target, leads_to_read, may_read, overwrites,
+}
 import ./pausable { State, Target }
 
 // The variables that have to have a value. `at_pauses` has a list for each state, which is empty

@@ -1,19 +1,22 @@
 // Rewrites a script of the caller's own actions into a flat set of numbered states.
+//
+// Start reading at script.stet, then `compile` below, and then stepper.stet. The README's last
+// section says what each of the other files is for.
 
 pub module
 
 part script, stepper, saving, sending, edits, proofs/states, proofs/inputs, proofs/shapes
 
-import ./constructs { after_round, play_block, play_finally, play_if, play_while }
-import ./constructs { plays_as_exit, plays_as_step }
-import ./faults {
+import ./spec/constructs { after_round, play_block, play_finally, play_if, play_while }
+import ./spec/constructs { plays_as_exit, plays_as_step }
+import ./spec/faults {
   has_fault, is_over_limit, is_written_at, needs_input, reads_unwritten, step_after,
 }
 import ./fragments { Link, Node }
 import ./labels { Labels, Nesting }
 import ./liveness
-import ./meaning { Future, Input, Reply, after, agrees, is_closed, is_target, leads_to_read }
-import ./meaning { can_reach, may_read, overwrites, play, reached, saves_are_exact, shows }
+import ./spec/meaning { Future, Input, Reply, after, agrees, is_closed, is_target, leads_to_read }
+import ./spec/meaning { can_reach, may_read, overwrites, play, reached, saves_are_exact, shows }
 import ./reach { LabeledPauses }
 
 // Where a script goes from a state.

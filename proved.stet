@@ -1,10 +1,11 @@
 // Laws about whole runs, stated on functions that make the real calls. This file is only here for
-// its proofs, and the package's users can't import it.
+// its proofs, and the package's users can't import it. It isn't in spec/, since Stet has a
+// proved.stet stand for the modules in its own folder and below.
 
-import ./cleanups
-import ./faults
-import ./marks { Mark, Place }
-import ./meaning { Future, Reply, after, agrees, can_reach, may_read, reached }
+import ./spec/cleanups
+import ./spec/faults
+import ./spec/marks { Mark, Place }
+import ./spec/meaning { Future, Reply, after, agrees, can_reach, may_read, reached }
 import ./liveness
 import ./pausable { Machine, Request, State, Statement, Stepper, Target, assigned }
 import ./pausable { differ_only_in_actions, hash_of, outlines }

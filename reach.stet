@@ -3,7 +3,7 @@
 
 part proofs/reach
 
-import ./meaning { Future, Reply, after, can_reach, is_closed, is_target, reached }
+import ./spec/meaning { Future, Reply, after, can_reach, is_closed, is_target, reached }
 import ./pausable { State, Target, WayOut }
 
 // For each label, the state that its pause has for each list of ways out.

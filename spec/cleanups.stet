@@ -10,7 +10,7 @@ import ./faults { cleanups_end, is_in_unlabeled_block, step_after, times_written
 import ./marks { Mark, Place, is_marked }
 import ./meaning { Future, Input, Outcome, Reply, after, agrees, ask, can_reach }
 import ./meaning { play, play_all, reached, weight }
-import ./pausable { Block, Machine, Statement, Step, Target, WayOut }
+import ../pausable { Block, Machine, Statement, Step, Target, WayOut }
 
 pub spec fn innermost(open: [Place]) -> Place { open.last() else :outside }
 

@@ -1,9 +1,9 @@
 // What each builder's statement has to do, in terms of the blocks that the user gave it, and not of
 // the tree that it makes. None of this is compiled.
 
-import ./fragments { Exit }
+import ../fragments { Exit }
 import ./meaning { Input, Outcome, after_cleanup, ask, enclosure_of, play, play_all, within }
-import ./pausable { Statement, Step }
+import ../pausable { Statement, Step }
 
 pub spec fn plays_as_step<Action: Owned + Copy>(
   statement: Statement<Action>,

@@ -2,7 +2,7 @@
 // This is only for the tests and the proofs, and the package's users can't import it.
 
 import ./meaning { weight }
-import ./pausable { Statement }
+import ../pausable { Statement }
 
 // What a step is directly inside: no `protect`, or the block or the cleanup of the one with this
 // number.

@@ -4,8 +4,8 @@
 // waiting at when those run out, or the way that it was left. Two things that have the same outcome
 // for every list of replies ask for the same steps in the same order.
 
-import ./fragments { Enclosure, Exit }
-import ./pausable { Block, State, Statement, Step, Target }
+import ../fragments { Enclosure, Exit }
+import ../pausable { Block, State, Statement, Step, Target }
 
 // `yes` and `no` answer a test. For an action or a pause, both mean that it's done.
 pub type Reply = yes | no | cancel | give_up

@@ -3,9 +3,9 @@
 
 part proofs/scopes, proofs/outcomes, proofs/sizes
 
-import ./fragments { Exit }
+import ../fragments { Exit }
 import ./meaning { Future, Input, Reply, ask, play, play_all, weight }
-import ./pausable { ScriptError, Statement, Step }
+import ../pausable { ScriptError, Statement, Step }
 
 pub spec fn has_fault<Action: Owned + Copy>(
   script: Statement<Action>,

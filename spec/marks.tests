@@ -1,9 +1,9 @@
 // Watches the requests of marked scripts, so it doesn't depend on any idea of how a script is run.
 
 import random { Rng }
-import ./pausable { Machine, Stepper }
-import ./tests/model { give_reply }
-import ./tests/samples { Reply, Script }
+import ../pausable { Machine, Stepper }
+import ../tests/model { give_reply }
+import ../tests/samples { Reply, Script }
 
 // The blocks whose cleanups are owed, and the cleanups that are running, with the innermost last.
 type Watcher { open: List<Place> = [] }
