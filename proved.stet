@@ -54,30 +54,10 @@ fn make<Action: Owned + Copy>(edit run: Stepper<Action, Int>, call: Call) {
   }
 }
 
-// After any calls that it accepts, a stepper is at the step or the end that the script would be.
-pub fn step_through(
-  script: Statement<Int>,
-  names: List<Text>,
-  inputs: [Int],
-  calls: [Call],
-) -> Stepper<Int, Int> {
-  spec replies = calls.map(call => reply_of(call))
-  claim if succeeds { agrees(result.states, result.at, script, replies) }
-
-  machine = pausable.compile(script, names)
-  var run: Run = machine.start(inputs)
-  for index, call in calls {
-    invariant reached(machine.states, run.at, replies[index..])
-      == reached(machine.states, machine.entry, replies)
-
-    make(edit run, call)
-  }
-
-  run
-}
-
-// However a run has been sent about, some replies alone would have brought the script to where it
-// is. For any such `way`, it then carries on as the script would after those replies.
+// After any calls that it accepts, a run that's never sent is at the step or the end that the
+// script would be. However one has been sent about, some replies alone would have brought the
+// script to where it is. For any such `way`, it then carries on as the script would after those
+// replies.
 pub fn carries_on_as_written(
   script: Statement<Int>,
   names: List<Text>,
@@ -91,7 +71,11 @@ pub fn carries_on_as_written(
 
   machine = pausable.compile(script, names, name: script_name)
   var run: Run = machine.start(inputs)
-  for move in moves { make_move(machine, edit run, move) }
+  for index, move in moves {
+    invariant index > 0 or run.at == machine.entry
+
+    make_move(machine, edit run, move)
+  }
 
   spec sent = run.at
   spec replies = calls.map(call => reply_of(call))
@@ -105,7 +89,8 @@ pub fn carries_on_as_written(
 
   proof reaches_in_turn(machine.states, machine.entry, way.replies, replies)
   proof_only(
-    can_reach(machine.states, machine.entry, sent)
+    (moves.size > 0 or agrees(run.states, run.at, script, replies))
+      and can_reach(machine.states, machine.entry, sent)
       and (reached(machine.states, machine.entry, way.replies) != sent
         or agrees(machine.states, run.at, script, whole.replies))
   )
