@@ -5,11 +5,12 @@
 part proofs/fragments, proofs/exits, proofs/copies
 
 import ./spec/faults { has_bad_part, is_empty_loop, is_over_limit, may_exit, may_exit_all }
-import ./spec/faults { most_states, no_replies, times_written, ways_out }
+import ./spec/faults { most_states, no_replies, possible_exits, times_written }
 import ./spec/meaning {
   Input, Outcome, after_cleanup, ask, enclosure_of, play, play_all, weight, within,
 }
-import ./pausable { Block, ScriptError, Statement, Step }
+import ./pausable { Block, ScriptError, Statement, Step, WayOut }
+import ./ways_out { WaysOut, needs_ways_out }
 
 // How a statement is left. `end` is by running past its last step. Saves store these cases by name.
 pub type Exit = end | finish | cancel | leave(Text) | again(Text)
@@ -32,29 +33,7 @@ pub data Node<Action: Owned + Copy> {
   on_cancel: Link,
   on_give_up: Link,
   enclosure: Enclosure = :no_block,
-  // Only a pause in a cleanup has these, if it or its block is labeled. Nodes are moved often, so
-  // this is kept small.
-  copied_for: Frozen<CopiedFor>? = none,
-}
-
-// A linked list, so that adding a cleanup's way out doesn't copy those of the cleanups inside it.
-pub data CopiedFor { outermost: Exit, inner: Frozen<CopiedFor>? }
-
-// The exit that each cleanup around such a pause was copied for, innermost first.
-pub fn Node.ways_out(self) -> List<Exit> {
-  claim result == ways_of(self)
-
-  var exits = List<Exit>(), rest = @copied_for
-  while rest is some(ways) {
-    decreases exits_of(rest).size
-    invariant exits_of(rest) + exits.reversed() == ways_of(self)
-
-    exits.push(ways.outermost)
-    rest = ways.inner
-  }
-
-  exits.reverse()
-  exits
+  ways_out: WaysOut = WaysOut(),
 }
 
 // The entry is an exit if the statement is left before it reaches a step.
@@ -69,7 +48,7 @@ data Placement {
   routes: Map<Exit, Link> = Map(),
   enclosure: Enclosure = :no_block,
   canceled_copy: Size? = none,
-  way_out: Exit? = none,
+  way_out: WayOut? = none,
 }
 
 // `held` counts the nodes of the fragments that are waiting to be joined to this one. They count
@@ -142,14 +121,14 @@ pub fn flatten<Action: Owned + Copy>(
     :protect(body, cleanup, label) => {
       block = flatten(body, held, max_states)
       steps = flatten(cleanup, held + block.nodes.size, max_states)
-      spec ways = ways_out(body)
+      spec possible = possible_exits(body)
       prove every exit: Exit {
-        if exit != :cancel and block.has_exit(exit) { ways.has(exit) }
+        if exit != :cancel and block.has_exit(exit) { possible.has(exit) }
       } by {
-        faults.is_a_way_out(body, exit)
+        faults.is_a_possible_exit(body, exit)
       }
 
-      protected(block, steps, label, max_states, proof_only(ways))
+      protected(block, steps, label, max_states, proof_only(possible))
     }
   }
 
@@ -410,7 +389,7 @@ fn protected<Action: Owned + Copy>(
   cleanup: Fragment<Action>,
   label: Text?,
   max_states: Int,
-  ways: ProofOnly<[Exit]>,
+  possible: ProofOnly<[Exit]>,
 ) -> Fragment<Action> {
   proved require body.is_sound() and cleanup.is_sound()
   claim if succeeds { result.is_sound() }
@@ -436,12 +415,12 @@ fn protected<Action: Owned + Copy>(
     is_over_limit(fault, max_states) or (fault == :exit_from_cleanup and escapes)
   }
 
-  // `ways` has the body's exits, to say how large the result can be.
+  // `possible` has the body's exits, to say how large the result can be.
   proved require every exit: Exit {
-    if exit != :cancel and body.has_exit(exit) { ways.has(exit) }
+    if exit != :cancel and body.has_exit(exit) { possible.has(exit) }
   }
 
-  spec most = body.nodes.size + (ways.size + 1) * cleanup.nodes.size
+  spec most = body.nodes.size + (possible.size + 1) * cleanup.nodes.size
   claim if succeeds { result.nodes.size <= most }
   claim if fails :too_many_states(_) { max_states < most }
 
@@ -461,9 +440,9 @@ fn protected<Action: Owned + Copy>(
   // The last copy is for a cancel, which can arrive during the cleanup even if the body has no
   // step.
   var exits = body.exits().filter(exit => exit != :cancel)
-  proof pigeonhole(exits, exit => exit, ways)
+  proof pigeonhole(exits, exit => exit, possible)
   exits.push(:cancel)
-  prove exits.size * cleanup.nodes.size <= (ways.size + 1) * cleanup.nodes.size
+  prove exits.size * cleanup.nodes.size <= (possible.size + 1) * cleanup.nodes.size
   canceled_copy = body.nodes.size + (exits.size - 1) * cleanup.nodes.size
   check_size(canceled_copy + cleanup.nodes.size, max_states)
 
@@ -602,11 +581,10 @@ fn Placement.node<Action: Owned + Copy>(self, node: Node<Action>, number: Size) 
     },
     on_give_up: @link(node.on_give_up),
     enclosure,
-    copied_for: if @way_out is some(exit)
-        and (node.step.label is not none or enclosure is :labeled(_)) {
-      Frozen.of(CopiedFor { outermost: exit, inner: node.copied_for })
+    ways_out: if @way_out is some(way_out) and needs_ways_out(node.step.value, enclosure) {
+      node.ways_out.inside(way_out)
     } else {
-      node.copied_for
+      node.ways_out
     },
   }
 }

@@ -22,8 +22,8 @@ import ./reach { LabeledPauses }
 // Where a script goes from a state.
 pub type Target = state(Size) | finished | canceled
 
-// Why a cleanup is running: `end`, `leave(loop)`, `again(loop)`, `finish`, or `cancel`, which
-// covers giving up too.
+// Why a cleanup is running, which is the exit that its block took: `end`, `leave(loop)`,
+// `again(loop)`, `finish`, or `cancel`, which covers giving up too.
 pub type WayOut = fragments.Exit
 
 // The nearest block around a pause: `no_block`, `unlabeled` or `labeled(block)`.
@@ -221,7 +221,7 @@ fn state_of<Action: Owned + Copy>(node: Node<Action>) -> State<Action> {
     if_false: target_of(node.if_false),
     on_cancel: target_of(node.on_cancel),
     on_give_up: target_of(node.on_give_up),
-    ways_out: node.ways_out(),
+    ways_out: node.ways_out.list(),
     enclosure: node.enclosure,
   }
 }

@@ -3,18 +3,10 @@
 
 part of fragments
 
-pub spec data PauseCopy { label: Text, ways_out: List<Exit> }
-
-pub spec fn ways_of<Action: Owned + Copy>(node: Node<Action>) -> [Exit] {
-  exits_of(node.copied_for)
-}
-
-spec fn exits_of(copied_for: Frozen<CopiedFor>?) -> [Exit] {
-  if copied_for is some(ways) { exits_of(ways.inner) + [ways.outermost] } else { [] }
-}
+pub spec data PauseCopy { label: Text, ways_out: List<WayOut> }
 
 pub spec fn is_copy<Action: Owned + Copy>(node: Node<Action>, wanted: PauseCopy) -> Bool {
-  node.step.label == wanted.label and ways_of(node) == wanted.ways_out
+  node.step.label == wanted.label and node.ways_out.items() == wanted.ways_out
 }
 
 pub spec fn count_copies<Action: Owned + Copy>(nodes: [Node<Action>], wanted: PauseCopy) -> Int {
@@ -34,12 +26,12 @@ spec fn Placement.notes_way_out<Action: Owned + Copy>(
   to: Node<Action>,
 ) -> Bool {
   to.step.label == from.step.label
-    and ways_of(to)
-      == if @way_out is some(exit)
+    and to.ways_out.items()
+      == if @way_out is some(way_out)
           and (from.step.label is not none or to.enclosure is :labeled(_)) {
-            ways_of(from) + [exit]
+            from.ways_out.items() + [way_out]
           } else {
-            ways_of(from)
+            from.ways_out.items()
           }
 }
 
@@ -48,8 +40,8 @@ spec fn Placement.count_placed<Action: Owned + Copy>(
   part: [Node<Action>],
   wanted: PauseCopy,
 ) -> Int {
-  exit = @way_out else return count_copies(part, wanted)
-  if wanted.ways_out.last() == exit { count_copies(part, wanted.inner()) } else { 0 }
+  way_out = @way_out else return count_copies(part, wanted)
+  if wanted.ways_out.last() == way_out { count_copies(part, wanted.inner()) } else { 0 }
 }
 
 proof fn counts_joined<Action: Owned + Copy>(first: [Node<Action>], second: [Node<Action>]) {

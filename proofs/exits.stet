@@ -76,7 +76,7 @@ proof fn body_exits<Action: Owned + Copy>(
 
 proof fn copy_exits<Action: Owned + Copy>(
   placement: Placement,
-  way_out: Exit,
+  way_out: WayOut,
   canceled_copy: Int,
   part: [Node<Action>],
   moved: [Node<Action>],

@@ -21,7 +21,7 @@ pub spec fn walk<Action: Owned + Copy>(
     :node(number) => {
       node = nodes.get(number) else return :stuck
       if input.remaining() == 0 {
-        return :waiting(node.step.value, ways_of(node), node.enclosure)
+        return :waiting(node.step.value, node.ways_out.items(), node.enclosure)
       }
 
       walk(nodes, follow(node, link, input), input.from(input.at + 1))
@@ -258,7 +258,7 @@ proof fn plays_by_halves<Action: Owned + Copy>(
 spec fn is_new_node<Action: Owned + Copy>(node: Node<Action>, step: Step<Action>) -> Bool {
   identical(node.step.value, step)
     and node.enclosure is :no_block
-    and node.copied_for is none
+    and node.ways_out.items().size == 0
     and node.on_cancel == :exit(:cancel)
     and node.on_give_up == :exit(:cancel)
 }

@@ -13,7 +13,7 @@ spec fn stands_for(target: Target, link: Link) -> Bool {
 
 spec fn is_state_of<Action: Owned + Copy>(state: State<Action>, node: Node<Action>) -> Bool {
   identical(state.step, node.step)
-    and state.ways_out == fragments.ways_of(node)
+    and state.ways_out == node.ways_out.items()
     and identical(state.enclosure, node.enclosure)
     and stands_for(state.next, node.next)
     and stands_for(state.if_false, node.if_false)

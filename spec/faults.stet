@@ -208,7 +208,7 @@ pub spec fn deepest<Action: Owned + Copy>(body: [Statement<Action>], from: Int) 
 }
 
 // How many states a statement would need if all of its steps could be reached. A cleanup has a copy
-// for each way out of its block, and one for a cancel.
+// for each exit from its block, and one for a cancel.
 pub spec fn most_states<Action: Owned + Copy>(statement: Statement<Action>) -> Int {
   claim result >= 0
 
@@ -219,12 +219,12 @@ pub spec fn most_states<Action: Owned + Copy>(statement: Statement<Action>) -> I
     :branch(_, _, if_true, if_false) => 1 + most_states(if_true) + most_states(if_false)
     :repeat(_, body) => most_states(body)
     :protect(body, cleanup, _) =>
-      most_states(body) + (ways_out(body).size + 1) * most_states(cleanup)
+      most_states(body) + (possible_exits(body).size + 1) * most_states(cleanup)
   }
 }
 
 // The exits that a statement may take, each once.
-pub spec fn ways_out<Action: Owned + Copy>(statement: Statement<Action>) -> [Exit] {
+pub spec fn possible_exits<Action: Owned + Copy>(statement: Statement<Action>) -> [Exit] {
   without_repeats([Exit.end] + written_exits(statement)).filter(exit => may_exit(statement, exit))
 }
 

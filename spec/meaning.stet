@@ -5,7 +5,7 @@
 // for every list of replies ask for the same steps in the same order.
 
 import ../fragments { Enclosure, Exit }
-import ../pausable { Block, State, Statement, Step, Target }
+import ../pausable { Block, State, Statement, Step, Target, WayOut }
 
 // `yes` and `no` answer a test. For an action or a pause, both mean that it's done.
 pub type Reply = yes | no | cancel | give_up
@@ -32,7 +32,7 @@ pub spec fn Input.for_cleanup(self, at: Int) -> Input {
 // block around it. If either is labeled, `ways_out` says why each cleanup around the pause is
 // running, innermost first.
 pub spec type Outcome<Action: Owned + Copy> =
-  | waiting(step: Step<Action>, ways_out: List<Exit>, enclosure: Enclosure)
+  | waiting(step: Step<Action>, ways_out: List<WayOut>, enclosure: Enclosure)
   | left(exit: Exit, next: Int)
   | stuck
 
@@ -144,7 +144,7 @@ pub spec fn after_cleanup<Action: Owned + Copy>(
 }
 
 // The way out of a cleanup that began at `input`, once it has had the replies before `next`.
-pub spec fn way_out(exit: Exit, input: Input, next: Int) -> Exit {
+pub spec fn way_out(exit: Exit, input: Input, next: Int) -> WayOut {
   was_canceled = any at, reply in input.replies { input.at <= at < next and reply is :cancel }
   if was_canceled and not input.in_cleanup { :cancel } else { exit }
 }

@@ -1,11 +1,11 @@
-// Proves that `ways_out` misses none, so that `most_states` counts every copy of a cleanup.
+// Proves that `possible_exits` misses none, so that `most_states` counts every copy of a cleanup.
 
 part of faults
 
-pub proof fn is_a_way_out<Action: Owned + Copy>(statement: Statement<Action>, exit: Exit) {
+pub proof fn is_a_possible_exit<Action: Owned + Copy>(statement: Statement<Action>, exit: Exit) {
   require may_exit(statement, exit)
 
-  claim ways_out(statement).has(exit)
+  claim possible_exits(statement).has(exit)
 
   if exit != :end { is_written(statement, exit) }
 }
