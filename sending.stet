@@ -52,7 +52,7 @@ pub fn Stepper.send_to(edit self, label: Text) fails SendError {
       reason == fault
     } else {
       reason is :missing_variables(names) and names.is_sorted() and any to in 0..@states.size {
-        before.is_beside(to, label)
+        before.fault_at(to, label) is none
           and every name: Text { names.has(name) == before.lacks(to, name) }
       }
     }
@@ -82,19 +82,17 @@ pub spec fn Stepper.is_pause(self, to: Size, label: Text) -> Bool {
   reach.waits_at(@states, @entry, to, label)
 }
 
-// Whether it's also in the same block as this run, with each cleanup running for the same reason.
-pub spec fn Stepper.is_beside(self, to: Size, label: Text) -> Bool {
-  @is_pause(to, label)
-    and @at is :state(from)
-    and from < @states.size
-    and @states[from].step.kind is :pause
-    and @states[to].enclosure == @states[from].enclosure
-    and @states[to].ways_out == @states[from].ways_out
-}
+// The first reason not to send the run to this state, apart from variables.
+pub spec fn Stepper.fault_at(self, to: Size, label: Text) -> SendError? {
+  :state(number) = @at else return :has_ended
+  from = @states.get(number) else return :has_ended
+  if from.step.kind is not :pause { return :not_paused }
+  if not @is_pause(to, label) { return :no_such_pause(label) }
+  if @states[to].enclosure != from.enclosure or @states[to].ways_out != from.ways_out {
+    return :different_blocks
+  }
 
-// Whether a run could also wait there without skipping or repeating any of a cleanup's steps.
-pub spec fn Stepper.spares_cleanups(self, to: Size, label: Text) -> Bool {
-  @is_beside(to, label) and (@at == :state(to) or @states[to].ways_out.size == 0)
+  if to != number and from.ways_out.size > 0 { :in_cleanup } else { none }
 }
 
 pub spec fn Stepper.lacks(self, to: Size, name: Text) -> Bool {
@@ -102,19 +100,30 @@ pub spec fn Stepper.lacks(self, to: Size, name: Text) -> Bool {
 }
 
 pub spec fn Stepper.can_go_to(self, to: Size, label: Text) -> Bool {
-  @spares_cleanups(to, label) and every name: Text { not @lacks(to, name) }
+  @fault_at(to, label) is none and every name: Text { not @lacks(to, name) }
 }
 
-// The first reason for a refusal, apart from variables.
+// The first reason for a refusal, apart from variables. It's that of the state which gets furthest.
 pub spec fn Stepper.sending_fault(self, label: Text) -> SendError? {
   step = @step() else return :has_ended
   if step.kind is not :pause { return :not_paused }
-  if not any to in 0..@states.size { @is_pause(to, label) } { return :no_such_pause(label) }
-  if not any to in 0..@states.size { @is_beside(to, label) } { return :different_blocks }
-  if any to in 0..@states.size { @spares_cleanups(to, label) } { none } else { :in_cleanup }
+  if any to in 0..@states.size { @fault_at(to, label) is none } { return none }
+  if any to in 0..@states.size { @fault_at(to, label) is some(:in_cleanup) } { return :in_cleanup }
+  if any to in 0..@states.size { @is_pause(to, label) } { return :different_blocks }
+  :no_such_pause(label)
 }
 
 // Whether this is `earlier`, apart from where it's waiting.
 internal spec fn Stepper.is_moved(self, earlier: Stepper<Action, Value>) -> Bool {
   @has_script_of(earlier) and identical(@variables, earlier.variables)
+}
+
+// Nothing here uses these two, but callers' own claims may.
+
+pub spec fn Stepper.is_beside(self, to: Size, label: Text) -> Bool {
+  @fault_at(to, label) is none | some(:in_cleanup)
+}
+
+pub spec fn Stepper.spares_cleanups(self, to: Size, label: Text) -> Bool {
+  @fault_at(to, label) is none
 }
