@@ -199,7 +199,12 @@ pub fn compile<Action: Owned + Copy>(
     prove not faults.has_label_fault(script, name is not none, :duplicate_label(wanted.label))
   }
 
+  prove every label: Text { faults.times_written(script, label) <= 1 } by {
+    prove not faults.has_label_fault(script, name is not none, :duplicate_label(label))
+  }
+
   proof tells_copies_apart(states, whole.nodes)
+  proof copies_are_where_written(states, entry, script)
   pauses = reach.labeled_pauses(states, entry)
   Machine {
     name,

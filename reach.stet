@@ -4,17 +4,19 @@
 part proofs/reach
 
 import ./spec/meaning { Future, Reply, after, can_reach, is_closed, is_target, reached }
-import ./pausable { State, Target, WayOut }
+import ./pausable { Enclosure, State, Target, WayOut }
 
-// For each label, the state that its pause has for each list of ways out.
-pub type LabeledPauses = Map<Text, Map<List<WayOut>, Size>>
+// A pause's nearest block, and the state that it has for each list of ways out.
+pub data LabeledPause { enclosure: Enclosure, copies: Map<List<WayOut>, Size> = Map() }
+
+pub type LabeledPauses = Map<Text, LabeledPause>
 
 pub fn labeled_pauses<Action: Owned + Copy>(
   states: [State<Action>],
   entry: Target,
 ) -> LabeledPauses {
   proved require is_closed(states) and is_target(states, entry)
-  proved require are_told_apart(states)
+  proved require are_told_apart(states) and copies_share_a_block(states, entry)
   claim lists_pauses(result, states, entry)
 
   is_reached = reached_states(states, entry)
@@ -23,7 +25,8 @@ pub fn labeled_pauses<Action: Owned + Copy>(
     invariant lists_first(pauses, states, entry, number) and lists_no_others(pauses, states, entry)
 
     if is_reached[number] and state.step.label is some(label) {
-      pauses.get_or_insert(label, Map())[state.ways_out] = number
+      edit pause = pauses.get_or_insert(label, LabeledPause { enclosure: state.enclosure })
+      pause.copies[state.ways_out] = number
     }
   }
 
@@ -95,6 +98,21 @@ pub spec fn are_told_apart<Action: Owned + Copy>(states: [State<Action>]) -> Boo
   }
 }
 
+pub spec fn copies_share_a_block<Action: Owned + Copy>(
+  states: [State<Action>],
+  entry: Target,
+) -> Bool {
+  every first in 0..states.size {
+    every second in 0..states.size {
+      if states[first].step.label is some(label)
+          and waits_at(states, entry, first, label)
+          and waits_at(states, entry, second, label) {
+        states[first].enclosure == states[second].enclosure
+      }
+    }
+  }
+}
+
 pub spec fn lists_pauses<Action: Owned + Copy>(
   pauses: LabeledPauses,
   states: [State<Action>],
@@ -113,8 +131,9 @@ pub spec fn lists_first<Action: Owned + Copy>(
     if number < count
         and state.step.label is some(label)
         and can_reach(states, entry, :state(number)) {
-      pauses.get(label) is some(copies)
-        and copies.get(state.ways_out) is some(listed)
+      pauses.get(label) is some(pause)
+        and pause.enclosure == state.enclosure
+        and pause.copies.get(state.ways_out) is some(listed)
         and listed == number
     }
   }
@@ -125,9 +144,11 @@ pub spec fn lists_no_others<Action: Owned + Copy>(
   states: [State<Action>],
   entry: Target,
 ) -> Bool {
-  every label, copies in pauses {
-    (any number in 0..states.size { waits_at(states, entry, number, label) })
-      and every ways_out, number in copies {
+  every label, pause in pauses {
+    (any number in 0..states.size {
+      waits_at(states, entry, number, label) and states[number].enclosure == pause.enclosure
+    })
+      and every ways_out, number in pause.copies {
         waits_at(states, entry, number, label) and states[number].ways_out == ways_out
       }
   }

@@ -164,9 +164,9 @@ fn Machine.state_at(self, position: Position) -> Size fails RestoreError {
     }
   }
 
-  copies = @pauses.get(position.label) else fail :no_such_pause(position.label)
+  target = @pauses.get(position.label) else fail :no_such_pause(position.label)
   if position.blocks != @labels.blocks_around(position.label) { fail :different_blocks }
-  copies.get(position.ways_out) else fail :different_way_out
+  target.copies.get(position.ways_out) else fail :different_way_out
 }
 
 // Returns a value for each of the names, from the save if it has one.

@@ -61,14 +61,15 @@ pub fn Stepper.send_to(edit self, label: Text) fails SendError {
   :state(number) = @at else fail :has_ended
   from = @states[number]
   if from.step.kind is not :pause { fail :not_paused }
-  copies = @pauses.get(label) else fail :no_such_pause(label)
+  target = @pauses.get(label) else fail :no_such_pause(label)
+  if target.enclosure != from.enclosure { fail :different_blocks }
 
-  // The run has to owe the same cleanups, and go the same way after those that it's in.
-  to = copies.get(from.ways_out) else fail :different_blocks
-  if @states[to].enclosure != from.enclosure { fail :different_blocks }
-
-  // A labeled pause has a way out for each cleanup around it, however many blocks lie between.
-  if to != number and not @states[to].ways_out.is_empty() { fail :in_cleanup }
+  // The run is in the same block as a labeled pause, so its own has a way out for each cleanup
+  // around it. The target has a copy for those too, unless a save that was written by hand has put
+  // the run where no replies lead.
+  to = target.copies.get(from.ways_out) else fail :different_blocks
+  is_in_cleanup = not from.ways_out.is_empty()
+  if is_in_cleanup and to != number { fail :in_cleanup }
 
   // `variables` may hold more than the pause keeps, but wouldn't if the run had been restored.
   kept = Set.of(from.saves)

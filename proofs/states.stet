@@ -80,6 +80,31 @@ proof fn tells_copies_apart<Action: Owned + Copy>(states: [State<Action>], nodes
   }
 }
 
+proof fn copies_are_where_written<Action: Owned + Copy>(
+  states: [State<Action>],
+  entry: Target,
+  script: Statement<Action>,
+) {
+  require follow_script(states, entry, script)
+  require every label: Text { faults.times_written(script, label) <= 1 }
+
+  claim reach.copies_share_a_block(states, entry)
+
+  prove every future: Future {
+    if reached(states, entry, future.replies) is :state(number)
+        and number < states.size
+        and states[number].step.label is some(label) {
+      states[number].enclosure == faults.written_enclosure(script, label)
+    }
+  } by {
+    faults.is_where_it_is_written(script, Input {
+      replies: future.replies,
+      at: 0,
+      in_cleanup: false,
+    })
+  }
+}
+
 // Filling in `saves` doesn't change what may be read.
 proof fn reads_alike<Action: Owned + Copy>(
   first: [State<Action>],

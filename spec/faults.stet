@@ -1,10 +1,10 @@
 // What's wrong with a script that `compile` refuses, for the claims to refer to. These look at the
 // tree alone, and none of this is compiled.
 
-part proofs/scopes, proofs/outcomes, proofs/sizes
+part proofs/scopes, proofs/outcomes, proofs/sizes, proofs/enclosures
 
-import ../fragments { Exit }
-import ./meaning { Future, Input, Reply, ask, play, play_all, weight }
+import ../fragments { Enclosure, Exit }
+import ./meaning { Future, Input, Outcome, Reply, ask, enclosure_of, play, play_all, weight }
 import ../pausable { ScriptError, Statement, Step }
 
 pub spec fn has_fault<Action: Owned + Copy>(

@@ -190,7 +190,7 @@ pub proof fn watches_a_sending(
     input = Input { replies: second.replies, at: 0, in_cleanup: false }
     watches(script, script, Input { ..input, replies: first.replies }, [], :outside)
     watches(script, script, input, [], :outside)
-    is_where_it_is_written(script, input)
+    faults.is_where_it_is_written(script, input)
   }
 }
 
@@ -214,66 +214,9 @@ pub proof fn sees_a_running_cleanup(
   } by {
     input = Input { replies: way.replies, at: 0, in_cleanup: false }
     watches(script, script, input, [], :outside)
-    is_where_it_is_written(script, input)
+    faults.is_where_it_is_written(script, input)
     if machine.states[number].enclosure is :labeled(block) {
       opens_no_cleanup(script, [], block.value)
-    }
-  }
-}
-
-spec fn is_as_written(statement: Script, outcome: Outcome<Mark<Int>>) -> Bool {
-  if outcome is :waiting(step, _, enclosure) and step.label is some(label) {
-    is_in_unlabeled_block(statement, label, true)
-      and (enclosure is not :unlabeled or is_in_unlabeled_block(statement, label, false))
-  } else {
-    true
-  }
-}
-
-// A labeled pause's nearest block is only unlabeled in a script that `compile` refuses.
-proof fn is_where_it_is_written(statement: Script, input: Input) {
-  decreases (input.remaining(), weight(statement), 0)
-
-  claim is_as_written(statement, play(statement, input))
-
-  match statement {
-    :sequence(body) => all_are_where_they_are_written(body, 0, input)
-    :branch(action, reads, if_true, if_false) => {
-      test = Step { kind: :test, action, reads, writes: [] }
-      if ask(test, input) is :left(_, next) {
-        is_where_it_is_written(if_true, input.from(next))
-        is_where_it_is_written(if_false, input.from(next))
-      }
-    }
-    :repeat(_, body) => {
-      is_where_it_is_written(body, input)
-      if play(body, input) is :left(_, next) and next > input.at {
-        is_where_it_is_written(statement, input.from(next))
-      }
-    }
-    :protect(body, cleanup, _) => {
-      is_where_it_is_written(body, input)
-      if play(body, input) is :left(_, next) {
-        is_where_it_is_written(cleanup, input.for_cleanup(next))
-      }
-    }
-    else => {}
-  }
-}
-
-proof fn all_are_where_they_are_written(body: [Script], from: Int, input: Input) {
-  require 0 <= from <= body.size
-  decreases (input.remaining(), body.sum(statement => weight(statement)), 1 + body.size - from)
-
-  spec outcome = play_all(body, from, body.size, input)
-  claim if outcome is :waiting(_, _, _) {
-    any inner in body { is_as_written(inner, outcome) }
-  }
-
-  if from < body.size {
-    is_where_it_is_written(body[from], input)
-    if play(body[from], input) is :left(:end, next) {
-      all_are_where_they_are_written(body, from + 1, input.from(next))
     }
   }
 }
