@@ -51,7 +51,8 @@ pub fn check_edit<Action: Owned + Copy, NewAction: Owned + Copy>(
     if state.step.kind is not :pause or not is_reached[number] { continue }
 
     // The saves at one state differ only in their values, so one real try speaks for them all.
-    saved = earlier.resume(number, blanks(state.saves)).save() catch _ { panic("it's at a pause") }
+    run = earlier.run_at(:state(number), blanks(state.saves))
+    saved = run.save() catch _ { panic("it's at a pause") }
     proof fits_by_names(edited, earlier, number, saved, blank_fallbacks, fallbacks)
     _ = edited.restore(saved, blank_fallbacks) catch reason {
       if state.step.label is some(label) {
@@ -139,7 +140,7 @@ internal proof fn fits_by_names<Action: Owned + Copy, Earlier: Owned + Copy, Val
     saved.state == number,
     saved.name == earlier.name,
     saved.shape == earlier.shape
-  require is_position_of(saved.position, earlier.states[number], earlier.labels)
+  require is_position_of(saved.position, earlier.states[number], earlier.script.labels)
   require every name: Text {
     saved.variables.has(name) == earlier.states[number].saves.has(name)
   }

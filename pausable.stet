@@ -47,6 +47,20 @@ pub data State<Action: Owned + Copy> {
   enclosure: Enclosure = :no_block,
 }
 
+// All that a run needs of its script, which a machine shares with each of its runs. Callers read
+// some of this as fields of a Machine or a Stepper, so those two have copies that never change.
+type CompiledScript<Action: Owned + Copy> {
+  name: Text?,
+  entry: Target,
+  states: Frozen<List<State<Action>>>,
+  shape: Text,
+  labels: Labels,
+  pauses: LabeledPauses,
+}
+  claim is_closed(@states) and is_target(@states, @entry)
+  claim saves_are_exact(@states) and reach.lists_pauses(@pauses, @states, @entry)
+  claim every state in @states.value { state.saves.all_distinct(name => name) }
+
 // A compiled script. A state's number is its position in `states`.
 pub type Machine<Action: Owned + Copy> {
   pub readonly name: Text?,
@@ -56,12 +70,9 @@ pub type Machine<Action: Owned + Copy> {
   // A hash of the states, apart from their actions. A save with no label only fits a machine of the
   // same shape.
   pub readonly shape: Text,
-  labels: Frozen<Labels>,
-  pauses: Frozen<LabeledPauses>,
+  script: Frozen<CompiledScript<Action>>,
 }
-  claim is_closed(@states) and is_target(@states, @entry)
-  claim saves_are_exact(@states) and reach.lists_pauses(@pauses, @states, @entry)
-  claim every state in @states.value { state.saves.all_distinct(name => name) }
+  claim @script.has(@name, @states, @shape) and @entry == @script.entry
   claim every name: Text {
     if may_read(@states, @entry, name) { @inputs.has(name) }
   }
@@ -206,15 +217,17 @@ pub fn compile<Action: Owned + Copy>(
   proof tells_copies_apart(states, whole.nodes)
   proof copies_are_where_written(states, entry, script)
   pauses = reach.labeled_pauses(states, entry)
-  Machine {
+  shape = shape_of(states)
+  compiled = CompiledScript {
     name,
-    inputs,
     entry,
-    shape: shape_of(states),
     states: Frozen.of(states),
-    labels: Frozen.of(script_labels),
-    pauses: Frozen.of(pauses),
+    shape,
+    labels: script_labels,
+    pauses,
   }
+
+  Machine { name, inputs, entry, states: compiled.states, shape, script: Frozen.of(compiled) }
 }
 
 fn state_of<Action: Owned + Copy>(node: Node<Action>) -> State<Action> {
@@ -269,4 +282,13 @@ Target is Shown {
       :canceled => "canceled"
     }
   }
+}
+
+spec fn CompiledScript.has(
+  self,
+  name: Text?,
+  states: Frozen<List<State<Action>>>,
+  shape: Text,
+) -> Bool {
+  name == @name and identical(states, @states) and shape == @shape
 }

@@ -66,7 +66,7 @@ pub fn Stepper.save(self) -> Saved<Value> fails StepError {
   }
 
   claim if succeeds {
-    is_position_of(result.position, @states[result.state], @labels)
+    is_position_of(result.position, @states[result.state], @script.labels)
   }
 
   claim if succeeds { result.variables.size <= @states[result.state].saves.size }
@@ -85,7 +85,13 @@ pub fn Stepper.save(self) -> Saved<Value> fails StepError {
 
   var variables = Map<Text, Value>()
   for name in state.saves { variables[name] = @value_of(name) }
-  Saved { shape: @shape, state: number, variables, name: @name, position: state.position(@labels) }
+  Saved {
+    shape: @shape,
+    state: number,
+    variables,
+    name: @name,
+    position: state.position(@script.labels),
+  }
 }
 
 fn State.position(self, script_labels: Labels) -> Position? {
@@ -139,7 +145,7 @@ pub fn Machine.restore<Action: Owned + Copy, Value: Owned + Copy>(
   if saved.position is some(position) {
     if saved.name != @name { fail :different_name }
     number = @state_at(position)
-    return @resume(number, carried_over(@states[number].saves, saved.variables, fallbacks))
+    return @run_at(:state(number), carried_over(@states[number].saves, saved.variables, fallbacks))
   }
 
   if saved.name is not none and saved.name != @name { fail :different_name }
@@ -152,7 +158,7 @@ pub fn Machine.restore<Action: Owned + Copy, Value: Owned + Copy>(
     fail :wrong_variables
   }
 
-  @resume(saved.state, saved.variables)
+  @run_at(:state(saved.state), saved.variables)
 }
 
 fn Machine.state_at(self, position: Position) -> Size fails RestoreError {
@@ -164,8 +170,8 @@ fn Machine.state_at(self, position: Position) -> Size fails RestoreError {
     }
   }
 
-  target = @pauses.get(position.label) else fail :no_such_pause(position.label)
-  if position.blocks != @labels.blocks_around(position.label) { fail :different_blocks }
+  target = @script.pauses.get(position.label) else fail :no_such_pause(position.label)
+  if position.blocks != @script.labels.blocks_around(position.label) { fail :different_blocks }
   target.copies.get(position.ways_out) else fail :different_way_out
 }
 
@@ -203,27 +209,6 @@ fn carried_over<Value: Owned + Copy>(
 
   if not missing.is_empty() { fail :missing_variables(missing.sorted()) }
   variables
-}
-
-fn Machine.resume<Action: Owned + Copy, Value: Owned + Copy>(
-  self,
-  number: Size,
-  take variables: Map<Text, Value>,
-) -> Stepper<Action, Value> {
-  proved require number < @states.size
-  proved require every name in @states[number].saves { variables.has(name) }
-  proved require @states[number].step.kind is :pause
-
-  Stepper {
-    name: @name,
-    states: @states,
-    shape: @shape,
-    at: :state(number),
-    labels: @labels,
-    pauses: @pauses,
-    entry: proof_only(@entry),
-    variables,
-  }
 }
 
 internal spec fn is_position_of<Action: Owned + Copy>(
@@ -264,7 +249,7 @@ pub spec fn Machine.fits<Action: Owned + Copy, Value: Owned + Copy>(
     and every name: Text { saved.variables.has(name) == state.saves.has(name) }
 }
 
-pub spec fn Machine.blocks_around(self, label: Text) -> [Block] { @labels.around(label) }
+pub spec fn Machine.blocks_around(self, label: Text) -> [Block] { @script.labels.around(label) }
 
 // Whether a run can be waiting at this state, and then has this position.
 pub spec fn Machine.is_at(self, number: Size, position: Position) -> Bool {

@@ -61,7 +61,7 @@ pub fn Stepper.send_to(edit self, label: Text) fails SendError {
   :state(number) = @at else fail :has_ended
   from = @states[number]
   if from.step.kind is not :pause { fail :not_paused }
-  target = @pauses.get(label) else fail :no_such_pause(label)
+  target = @script.pauses.get(label) else fail :no_such_pause(label)
   if target.enclosure != from.enclosure { fail :different_blocks }
 
   // The run is in the same block as a labeled pause, so its own has a way out for each cleanup
@@ -80,7 +80,7 @@ pub fn Stepper.send_to(edit self, label: Text) fails SendError {
 
 // Whether some replies bring a run of the script to this state, and it has this label.
 pub spec fn Stepper.is_pause(self, to: Size, label: Text) -> Bool {
-  reach.waits_at(@states, @entry, to, label)
+  reach.waits_at(@states, @script.entry, to, label)
 }
 
 // The first reason not to send the run to this state, apart from variables.
@@ -116,7 +116,7 @@ pub spec fn Stepper.sending_fault(self, label: Text) -> SendError? {
 
 // Whether this is `earlier`, apart from where it's waiting.
 internal spec fn Stepper.is_moved(self, earlier: Stepper<Action, Value>) -> Bool {
-  @has_script_of(earlier) and identical(@variables, earlier.variables)
+  identical(@script, earlier.script) and identical(@variables, earlier.variables)
 }
 
 // Nothing here uses these two, but callers' own claims may.

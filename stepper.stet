@@ -32,19 +32,16 @@ StepError is Shown {
   }
 }
 
-// One run of a script. It shares its machine's states, so it's cheap to have many.
+// One run of a script. It shares its machine's script, so it's cheap to have many.
 pub type Stepper<Action: Owned + Copy, Value: Owned + Copy> {
   pub readonly name: Text?,
   pub readonly states: Frozen<List<State<Action>>>,
   pub readonly shape: Text,
   pub readonly at: Target,
-  labels: Frozen<Labels>,
-  pauses: Frozen<LabeledPauses>,
-  entry: ProofOnly<Target>,
+  script: Frozen<CompiledScript<Action>>,
   variables: Map<Text, Value>,
 }
-  claim is_closed(@states) and is_target(@states, @at) and saves_are_exact(@states)
-  claim reach.lists_pauses(@pauses, @states, @entry)
+  claim @script.has(@name, @states, @shape) and is_target(@states, @at)
   claim every name: Text {
     if may_read(@states, @at, name) { @variables.has(name) }
   }
@@ -64,16 +61,21 @@ pub fn Machine.start<Action: Owned + Copy, Value: Owned + Copy>(
 
   var variables = Map<Text, Value>()
   assign(edit variables, @inputs, inputs)
-  Stepper {
-    name: @name,
-    states: @states,
-    shape: @shape,
-    at: @entry,
-    labels: @labels,
-    pauses: @pauses,
-    entry: proof_only(@entry),
-    variables,
+  @run_at(@entry, variables)
+}
+
+fn Machine.run_at<Action: Owned + Copy, Value: Owned + Copy>(
+  self,
+  at: Target,
+  take variables: Map<Text, Value>,
+) -> Stepper<Action, Value> {
+  proved require is_target(@states, at)
+  proved require every name: Text {
+    if may_read(@states, at, name) { variables.has(name) }
   }
+
+  script = @script
+  Stepper { name: script.name, states: script.states, shape: script.shape, at, script, variables }
 }
 
 // Says what the script needs next. Asking again gives the same answer, until the caller replies.
@@ -177,11 +179,7 @@ fn assign<Value: Owned + Copy>(edit variables: Map<Text, Value>, names: [Text], 
 // The claims above are written in terms of these definitions, which are never compiled.
 
 pub spec fn Stepper.is_run_of(self, machine: Machine<Action>) -> Bool {
-  identical(@states, machine.states)
-    and @shape == machine.shape
-    and @name == machine.name
-    and identical(@labels, machine.labels)
-    and @entry == machine.entry
+  identical(@script, machine.script)
 }
 
 pub spec fn Stepper.step(self) -> Step<Action>? {
@@ -200,14 +198,6 @@ pub spec fn Stepper.has_read(self, values: [Value]) -> Bool {
     and every index, name in step.reads { identical(@value(name), some(values[index])) }
 }
 
-internal spec fn Stepper.has_script_of(self, earlier: Stepper<Action, Value>) -> Bool {
-  identical(@states, earlier.states)
-    and @shape == earlier.shape
-    and @name == earlier.name
-    and identical(@labels, earlier.labels)
-    and @entry == earlier.entry
-}
-
 // Whether this is `earlier` after one reply, with the values that came with that.
 internal spec fn Stepper.follows(
   self,
@@ -217,7 +207,7 @@ internal spec fn Stepper.follows(
 ) -> Bool {
   :state(number) = earlier.at else return identical(self, earlier)
   state = earlier.states.get(number) else return false
-  @has_script_of(earlier) and @at == after(state, reply) and every name: Text {
+  identical(@script, earlier.script) and @at == after(state, reply) and every name: Text {
     identical(@value(name), assigned(name, state.step.writes, values, earlier.value(name)))
   }
 }
