@@ -432,40 +432,108 @@ fn protected<Action: Owned + Copy>(
     }
   }
 
-  // Such an exit would skip the rest of the cleanup, and could undo a cancel.
+  check_stays_inside(cleanup)
+  exits = exits_needing_copies(body)
+  proof pigeonhole(exits[..exits.size - 1], exit => exit, possible)
+  prove exits.size * cleanup.nodes.size <= (possible.size + 1) * cleanup.nodes.size
+  check_size(body.nodes.size + exits.size * cleanup.nodes.size, max_states)
+
+  copies = lay_out_copies(body.nodes.size, cleanup.nodes.size, exits, label)
+  inner = Placement {
+    offset: 0,
+    routes: routes_to_copies(exits, copies, cleanup.entry),
+    enclosure: Enclosure.of(label, in_cleanup: false),
+  }
+
+  nodes = join_copies(body, inner, cleanup, exits, copies)
+  whole = Fragment { entry: inner.link(body.entry), nodes }
+  prove every input: Input {
+    identical(whole.run(input), run_protected(body, cleanup, label, input))
+  } by {
+    protects(whole, body, cleanup, label, exits, inner, copies, input)
+  }
+
+  whole
+}
+
+// An exit from a cleanup would skip the rest of it, and could undo a cancel.
+fn check_stays_inside<Action: Owned + Copy>(cleanup: Fragment<Action>) {
   if cleanup.exits().any(exit => exit != :end and exit != :cancel) {
     fail ScriptError.exit_from_cleanup
   }
+}
 
-  // The last copy is for a cancel, which can arrive during the cleanup even if the body has no
-  // step.
+// The last copy is for a cancel, which can arrive during the cleanup even if the body has no step.
+fn exits_needing_copies<Action: Owned + Copy>(body: Fragment<Action>) -> List<Exit> {
   var exits = body.exits().filter(exit => exit != :cancel)
-  proof pigeonhole(exits, exit => exit, possible)
   exits.push(:cancel)
-  prove exits.size * cleanup.nodes.size <= (possible.size + 1) * cleanup.nodes.size
-  canceled_copy = body.nodes.size + (exits.size - 1) * cleanup.nodes.size
-  check_size(canceled_copy + cleanup.nodes.size, max_states)
+  exits
+}
 
-  in_cleanup = Enclosure.of(label, in_cleanup: true)
-  copies = List.filled_by(exits.size, index => Placement {
-    offset: body.nodes.size + index * cleanup.nodes.size,
+// Places a copy of the cleanup for each exit, one after another, following the body.
+fn lay_out_copies(
+  body_size: Size,
+  cleanup_size: Size,
+  exits: [Exit],
+  label: Text?,
+) -> List<Placement> {
+  proved require exits.size > 0
+  claim are_laid_out(result, body_size, cleanup_size, exits)
+  claim every placement in result { identical(placement.enclosure, enclosure_of(label, true)) }
+
+  enclosure = Enclosure.of(label, in_cleanup: true)
+  canceled_copy = body_size + (exits.size - 1) * cleanup_size
+  List.filled_by(exits.size, index => Placement {
+    offset: body_size + index * cleanup_size,
     routes: end_route(:exit(exits[index])),
-    enclosure: in_cleanup,
+    enclosure,
     canceled_copy,
     way_out: exits[index],
   })
+}
+
+// Leads each of the body's exits to the entry of its own copy of the cleanup.
+fn routes_to_copies(exits: [Exit], copies: [Placement], entry: Link) -> Map<Exit, Link> {
+  proved require copies.size == exits.size and exits.all_distinct(exit => exit)
+  claim every index, exit in exits {
+    result.get(exit) is some(to) and copies[index].moves(entry, to)
+  }
 
   var routes = Map<Exit, Link>()
   for index, exit in exits {
     invariant every done in 0..index {
-      routes.get(exits[done]) is some(to) and copies[done].moves(cleanup.entry, to)
+      routes.get(exits[done]) is some(to) and copies[done].moves(entry, to)
     }
 
-    routes[exit] = copies[index].link(cleanup.entry)
+    routes[exit] = copies[index].link(entry)
   }
 
-  inner = Placement { offset: 0, routes, enclosure: Enclosure.of(label, in_cleanup: false) }
-  spec size = canceled_copy + cleanup.nodes.size
+  routes
+}
+
+// Returns the nodes of the body, and then those of each copy of the cleanup.
+fn join_copies<Action: Owned + Copy>(
+  body: Fragment<Action>,
+  inner: Placement,
+  cleanup: Fragment<Action>,
+  exits: [Exit],
+  copies: [Placement],
+) -> List<Node<Action>> {
+  proved require body.is_sound() and body.is_tidy() and lists_exits(body.nodes, exits)
+  proved require cleanup.is_sound() and cleanup.is_tidy() and cleanup.stays_inside()
+  proved require are_laid_out(copies, body.nodes.size, cleanup.nodes.size, exits)
+  proved require exits.all_distinct(exit => exit) and inner.offset == 0 and inner.is_plain()
+  proved require every index, exit in exits {
+    copies[index].moves(cleanup.entry, inner.route(exit))
+  }
+
+  spec size = body.nodes.size + exits.size * cleanup.nodes.size
+  claim result.size == size and links_are_inside(result, size) and only_cancels(result)
+  claim inner.puts(body.nodes, result)
+  claim every placement in copies { placement.puts(cleanup.nodes, result) }
+  claim has_joined_exits(result, body, cleanup, exits)
+  claim has_joined_pauses(result, body, cleanup, exits)
+
   prove every placement in copies { placement.offset + cleanup.nodes.size <= size }
   prove every exit in exits { is_inside(inner.route(exit), size) }
   prove every exit in exits { enters_cleanup(inner.route(exit), cleanup.entry, exit) }
@@ -477,41 +545,18 @@ fn protected<Action: Owned + Copy>(
 
     // Each copy so far is where its placement says.
     invariant every done in 0..index { copies[done].puts(cleanup.nodes, nodes) }
-    invariant only_cancels(nodes)
-    invariant every exit: Exit {
-      if exit != :cancel {
-        has_exit(nodes, exit)
-          == ((cleanup.entry == :exit(:end) and has_exit(body.nodes, exit))
-            or (has_exit(cleanup.nodes, :end) and exits[..index].has(exit)))
-      }
-    }
-
-    invariant every wanted: PauseCopy {
-      count_copies(nodes, wanted)
-        == count_copies(body.nodes, wanted)
-          + if wanted.ways_out.last() is some(exit) and exits[..index].has(exit) {
-            count_copies(cleanup.nodes, wanted.inner())
-          } else {
-            0
-          }
-    }
+    invariant only_cancels(nodes) and has_joined_exits(nodes, body, cleanup, exits[..index])
+    invariant has_joined_pauses(nodes, body, cleanup, exits[..index])
 
     moved = cleanup.placed(placement)
     proof counts_joined(nodes, moved)
     prove placement.way_out == exits[index] and not exits[..index].has(exits[index])
-    proof copy_exits(placement, exits[index], canceled_copy, cleanup.nodes, moved)
+    proof copy_exits(placement, exits[index], copies[copies.size - 1].offset, cleanup.nodes, moved)
     proof joined_exits(nodes, moved)
     nodes.append(moved)
   }
 
-  whole = Fragment { entry: inner.link(body.entry), nodes }
-  prove every input: Input {
-    identical(whole.run(input), run_protected(body, cleanup, label, input))
-  } by {
-    protects(whole, body, cleanup, label, exits, inner, copies, input)
-  }
-
-  whole
+  nodes
 }
 
 // Returns each way that the fragment can be left, once.

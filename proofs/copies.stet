@@ -15,7 +15,7 @@ pub spec fn count_copies<Action: Owned + Copy>(nodes: [Node<Action>], wanted: Pa
   nodes.count(node => is_copy(node, wanted))
 }
 
-// The same pause, as it was before the outermost cleanup around it was copied.
+// The same pause, as it was before the outermost cleanup around it was exits.
 spec fn PauseCopy.inner(self) -> PauseCopy {
   PauseCopy { ..self, ways_out: @ways_out[..max(@ways_out.size - 1, 0)] }
 }
@@ -42,6 +42,24 @@ spec fn Placement.count_placed<Action: Owned + Copy>(
 ) -> Int {
   way_out = @way_out else return count_copies(part, wanted)
   if wanted.ways_out.last() == way_out { count_copies(part, wanted.inner()) } else { 0 }
+}
+
+// Whether the nodes have the pauses of a body and of its cleanup's copies for these exits.
+spec fn has_joined_pauses<Action: Owned + Copy>(
+  nodes: [Node<Action>],
+  body: Fragment<Action>,
+  cleanup: Fragment<Action>,
+  exits: [Exit],
+) -> Bool {
+  every wanted: PauseCopy {
+    count_copies(nodes, wanted)
+      == count_copies(body.nodes, wanted)
+        + if wanted.ways_out.last() is some(way_out) and exits.has(way_out) {
+          count_copies(cleanup.nodes, wanted.inner())
+        } else {
+          0
+        }
+  }
 }
 
 proof fn counts_joined<Action: Owned + Copy>(first: [Node<Action>], second: [Node<Action>]) {

@@ -45,6 +45,26 @@ proof fn joined_exits<Action: Owned + Copy>(first: [Node<Action>], second: [Node
   }
 }
 
+spec fn Fragment.stays_inside(self) -> Bool {
+  is_listed(@entry, [:end, :cancel]) and lists_exits(@nodes, [:end, :cancel])
+}
+
+// Whether the nodes have the exits of a body and of its cleanup's copies for these exits.
+spec fn has_joined_exits<Action: Owned + Copy>(
+  nodes: [Node<Action>],
+  body: Fragment<Action>,
+  cleanup: Fragment<Action>,
+  exits: [Exit],
+) -> Bool {
+  every exit: Exit {
+    if exit != :cancel {
+      has_exit(nodes, exit)
+        == ((cleanup.entry == :exit(:end) and has_exit(body.nodes, exit))
+          or (has_exit(cleanup.nodes, :end) and exits.has(exit)))
+    }
+  }
+}
+
 // Whether an exit from a block is routed to a cleanup's entry, or straight on if it has no steps.
 spec fn enters_cleanup(link: Link, entry: Link, exit: Exit) -> Bool {
   if entry == :exit(:end) {

@@ -386,6 +386,18 @@ spec fn Placement.is_cleanup_for(self, exit: Exit, canceled_copy: Int) -> Bool {
     and offset == canceled_copy
 }
 
+spec fn are_laid_out(
+  copies: [Placement],
+  body_size: Int,
+  cleanup_size: Int,
+  exits: [Exit],
+) -> Bool {
+  copies.size == exits.size and every index, placement in copies {
+    placement.offset == body_size + index * cleanup_size
+      and placement.is_cleanup_for(exits[index], copies[copies.size - 1].offset)
+  }
+}
+
 // A copy of a cleanup runs as the cleanup does, though a cancel moves it to the canceled copy.
 proof fn cleans_up<Action: Owned + Copy>(
   placement: Placement,
