@@ -163,59 +163,10 @@ pub fn compile<Action: Owned + Copy>(
   whole = fragments.flatten(script, 0, max_states)
   entry = target_of(whole.entry)
   var states = whole.nodes.map(node => state_of(node))
-  prove every future: Future {
-    agrees(states, reached(states, entry, future.replies), script, future.replies)
-  } by {
-    states_follow_nodes(states, entry, whole.nodes, whole.entry, Input {
-      replies: future.replies,
-      at: 0,
-      in_cleanup: false,
-    })
-  }
+  needed = fill_in_saves(edit states, entry)
+  proof stands_for_the_script(states, entry, whole, script, name is not none)
+  check_inputs(needed, inputs)
 
-  prove every variable: Text {
-    may_read(states, entry, variable) == needs_input(script, variable)
-  } by {
-    needs_what_the_script_does(states, entry, script, variable)
-  }
-
-  needs = liveness.find_needs(states, entry)
-  given = Set.of(inputs)
-  for variable in needs.at_entry {
-    if not given.has(variable) { fail :unset_variable(variable) }
-  }
-
-  spec bare = states
-  for number in 0..states.size { states[number].saves = needs.at_pauses[number] }
-
-  prove every from: Target {
-    every variable: Text {
-      may_read(states, from, variable) == may_read(bare, from, variable)
-    }
-  } by {
-    reads_alike(states, bare, whole.nodes, from, variable)
-  }
-
-  prove every future: Future {
-    agrees(states, reached(states, entry, future.replies), script, future.replies)
-  } by {
-    states_follow_nodes(states, entry, whole.nodes, whole.entry, Input {
-      replies: future.replies,
-      at: 0,
-      in_cleanup: false,
-    })
-  }
-
-  prove every wanted: fragments.PauseCopy { fragments.count_copies(whole.nodes, wanted) <= 1 } by {
-    prove not faults.has_label_fault(script, name is not none, :duplicate_label(wanted.label))
-  }
-
-  prove every label: Text { faults.times_written(script, label) <= 1 } by {
-    prove not faults.has_label_fault(script, name is not none, :duplicate_label(label))
-  }
-
-  proof tells_copies_apart(states, whole.nodes)
-  proof copies_are_where_written(states, entry, script)
   pauses = reach.labeled_pauses(states, entry)
   shape = shape_of(states)
   compiled = CompiledScript {
@@ -228,6 +179,33 @@ pub fn compile<Action: Owned + Copy>(
   }
 
   Machine { name, inputs, entry, states: compiled.states, shape, script: Frozen.of(compiled) }
+}
+
+// Gives each pause its `saves`, and returns the variables that need a value at the start.
+fn fill_in_saves<Action: Owned + Copy>(
+  edit states: List<State<Action>>,
+  entry: Target,
+) -> List<Text> {
+  proved require is_closed(states) and is_target(states, entry)
+  claim differ_only_in_saves(states, old states) and saves_are_exact(states)
+  claim every state in states { state.saves.all_distinct(name => name) }
+  claim every name: Text { result.has(name) == may_read(states, entry, name) }
+
+  liveness.Needs { at_entry, at_pauses } = liveness.find_needs(states, entry)
+  for number, names in take at_pauses {
+    states[number].saves = names
+    states[number].saves.shrink_to_fit()
+  }
+
+  proof reads_alike(states, old states)
+  at_entry
+}
+
+fn check_inputs(needed: [Text], inputs: [Text]) {
+  given = Set.of(inputs)
+  for variable in needed {
+    if not given.has(variable) { fail ScriptError.unset_variable(variable) }
+  }
 }
 
 fn state_of<Action: Owned + Copy>(node: Node<Action>) -> State<Action> {

@@ -28,6 +28,47 @@ spec fn are_states_of<Action: Owned + Copy>(
   states.size == nodes.size and every number, node in nodes { is_state_of(states[number], node) }
 }
 
+// All that `compile` needs to know of the states that it has made from a script's fragment.
+proof fn stands_for_the_script<Action: Owned + Copy>(
+  states: [State<Action>],
+  entry: Target,
+  whole: fragments.Fragment<Action>,
+  script: Statement<Action>,
+  is_named: Bool,
+) {
+  require are_states_of(states, whole.nodes), stands_for(entry, whole.entry), whole.is_sound()
+  require every input: Input { identical(whole.run(input), play(script, input)) }
+  require every fault: ScriptError { not faults.has_label_fault(script, is_named, fault) }
+  require every wanted: fragments.PauseCopy {
+    fragments.count_copies(whole.nodes, wanted) <= faults.times_written(script, wanted.label)
+  }
+
+  claim follow_script(states, entry, script)
+  claim every name: Text { may_read(states, entry, name) == needs_input(script, name) }
+  claim reach.are_told_apart(states) and reach.copies_share_a_block(states, entry)
+
+  prove every future: Future {
+    agrees(states, reached(states, entry, future.replies), script, future.replies)
+  } by {
+    states_follow_nodes(states, entry, whole.nodes, whole.entry, Input {
+      replies: future.replies,
+      at: 0,
+      in_cleanup: false,
+    })
+  }
+
+  prove every name: Text { may_read(states, entry, name) == needs_input(script, name) } by {
+    needs_what_the_script_does(states, entry, script, name)
+  }
+
+  prove every label: Text { faults.times_written(script, label) <= 1 } by {
+    prove not faults.has_label_fault(script, is_named, :duplicate_label(label))
+  }
+
+  tells_copies_apart(states, whole.nodes)
+  copies_are_where_written(states, entry, script)
+}
+
 proof fn states_follow_nodes<Action: Owned + Copy>(
   states: [State<Action>],
   target: Target,
@@ -105,41 +146,45 @@ proof fn copies_are_where_written<Action: Owned + Copy>(
   }
 }
 
-// Filling in `saves` doesn't change what may be read.
-proof fn reads_alike<Action: Owned + Copy>(
+spec fn differ_only_in_saves<Action: Owned + Copy>(
   first: [State<Action>],
   second: [State<Action>],
-  nodes: [Node<Action>],
-  from: Target,
-  name: Text,
-) {
-  require are_states_of(first, nodes), are_states_of(second, nodes)
+) -> Bool {
+  first.size == second.size and every number, state in first {
+    identical(state, State { ..second[number], saves: state.saves })
+  }
+}
 
-  claim may_read(first, from, name) == may_read(second, from, name)
+// Filling in `saves` doesn't change what may be read.
+proof fn reads_alike<Action: Owned + Copy>(first: [State<Action>], second: [State<Action>]) {
+  require differ_only_in_saves(first, second)
 
-  prove every future: Future {
-    leads_to_read(first, from, name, future.replies)
-      == leads_to_read(second, from, name, future.replies)
+  claim every from: Target {
+    every name: Text { may_read(first, from, name) == may_read(second, from, name) }
   } by {
-    leads_alike(first, second, nodes, from, name, future.replies)
+    prove every future: Future {
+      leads_to_read(first, from, name, future.replies)
+        == leads_to_read(second, from, name, future.replies)
+    } by {
+      leads_alike(first, second, from, name, future.replies)
+    }
   }
 }
 
 proof fn leads_alike<Action: Owned + Copy>(
   first: [State<Action>],
   second: [State<Action>],
-  nodes: [Node<Action>],
   from: Target,
   name: Text,
   replies: [Reply],
 ) {
-  require are_states_of(first, nodes), are_states_of(second, nodes)
+  require differ_only_in_saves(first, second)
   decreases replies.size
 
   claim leads_to_read(first, from, name, replies) == leads_to_read(second, from, name, replies)
 
-  if from is :state(number) and number < nodes.size and replies.size > 0 {
-    leads_alike(first, second, nodes, after(first[number], replies[0]), name, replies[1..])
+  if from is :state(number) and number < first.size and replies.size > 0 {
+    leads_alike(first, second, after(first[number], replies[0]), name, replies[1..])
   }
 }
 
