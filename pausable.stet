@@ -5,7 +5,8 @@
 
 pub module
 
-part script, stepper, saving, sending, edits, proofs/states, proofs/inputs, proofs/shapes
+part script, stepper, saving, shapes, sending, edits
+part proofs/states, proofs/inputs, proofs/shapes
 
 import ./spec/constructs { after_round, play_block, play_finally, play_if, play_while }
 import ./spec/constructs { plays_as_exit, plays_as_step }
