@@ -6,7 +6,7 @@ part proofs/liveness
 import ./spec/meaning {
   Future, Reply, after, is_closed, is_target, leads_to_read, may_read, overwrites,
 }
-import ./pausable { State, Target }
+import ./pausable { State, Step, Target }
 
 // The variables that have to have a value. `at_pauses` has a list for each state, which is empty
 // unless the state is a pause.
@@ -15,6 +15,8 @@ pub data Needs { at_entry: List<Text>, at_pauses: List<List<Text>> }
 // A way into a state. The step that it comes from has only written its variables if it was done,
 // and not canceled or given up.
 data Edge { from: Size, was_done: Bool }
+
+type Use = reads | writes
 
 pub fn find_needs<Action: Owned + Copy>(states: [State<Action>], entry: Target) -> Needs {
   proved require is_closed(states) and is_target(states, entry)
@@ -30,8 +32,10 @@ pub fn find_needs<Action: Owned + Copy>(states: [State<Action>], entry: Target) 
 
   edges = edges_into(states)
   var at_entry = List<Text>(), at_pauses = List.filled(states.size, List<Text>())
-  by_name = readers_by_name(states)
-  writers = writers_by_name(states, by_name)
+  by_name = users_by_name(states, :reads, _ => true)
+
+  // This leaves out the variables that nothing reads, since a cleanup's copies could write many.
+  writers = users_by_name(states, :writes, name => by_name.has(name))
   for name, readers in by_name {
     invariant every other: Text {
       at_entry.has(other)
@@ -128,51 +132,39 @@ fn add_edge(edit edges: List<List<Edge>>, target: Target, edge: Edge) {
   if target is :state(number) and edges[number].last() != edge { edges[number].push(edge) }
 }
 
-fn readers_by_name<Action: Owned + Copy>(states: [State<Action>]) -> Map<Text, List<Size>> {
-  claim every name, numbers in result { are_readers(numbers, states, name) }
-  claim every state in states {
-    every name in state.step.reads { result.has(name) }
-  }
-
-  var readers = Map<Text, List<Size>>()
-  for number, state in states {
-    invariant has_only_readers(readers, states)
-    invariant every done in 0..number { lists_reader(readers, done, states[done].step.reads) }
-
-    for index, name in state.step.reads {
-      invariant has_only_readers(readers, states)
-        and lists_reader(readers, number, state.step.reads[..index])
-      invariant every done in 0..number { lists_reader(readers, done, states[done].step.reads) }
-
-      readers.get_or_insert(name, []).push(number)
-    }
-  }
-
-  readers
-}
-
-// Leaves out the variables that nothing reads, since a cleanup's copies could write a great many.
-fn writers_by_name<Action: Owned + Copy>(
+// For each wanted variable that's used in this way, the states whose steps do so.
+fn users_by_name<Action: Owned + Copy>(
   states: [State<Action>],
-  readers: Map<Text, List<Size>>,
+  use: Use,
+  is_wanted: pure fn(Text) -> Bool,
 ) -> Map<Text, List<Size>> {
-  claim has_only_writers(result, states)
-  claim every number, state in states { lists_writer(result, readers, number, state.step.writes) }
+  claim has_only_users(result, states, use)
+  claim every number, state in states {
+    lists_user(result, number, names_used(state.step.value, use), is_wanted)
+  }
 
-  var writers = Map<Text, List<Size>>()
+  var users = Map<Text, List<Size>>()
   for number, state in states {
-    for index, name in state.step.writes {
-      invariant has_only_writers(writers, states)
-        and lists_writer(writers, readers, number, state.step.writes[..index])
+    names = names_used(state.step.value, use)
+    for index, name in names {
+      invariant has_only_users(users, states, use)
+        and lists_user(users, number, names[..index], is_wanted)
       invariant every done in 0..number {
-        lists_writer(writers, readers, done, states[done].step.writes)
+        lists_user(users, done, names_used(states[done].step.value, use), is_wanted)
       }
 
-      if readers.has(name) { writers.get_or_insert(name, []).push(number) }
+      if is_wanted(name) { users.get_or_insert(name, []).push(number) }
     }
   }
 
-  writers
+  users
+}
+
+fn names_used<Action: Owned + Copy>(step: Step<Action>, use: Use) -> [Text] {
+  match use {
+    :reads => step.reads
+    :writes => step.writes
+  }
 }
 
 fn states_needing<Action: Owned + Copy>(

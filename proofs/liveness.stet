@@ -49,41 +49,27 @@ spec fn are_readers<Action: Owned + Copy>(
     }
 }
 
-spec fn has_only_readers<Action: Owned + Copy>(
+spec fn has_only_users<Action: Owned + Copy>(
   by_name: Map<Text, List<Size>>,
   states: [State<Action>],
+  use: Use,
 ) -> Bool {
-  every name, readers in by_name {
-    every number in readers { number < states.size and states[number].step.reads.has(name) }
-  }
-}
-
-spec fn lists_reader(by_name: Map<Text, List<Size>>, number: Int, names: [Text]) -> Bool {
-  every name in names {
-    by_name.get(name) is some(readers) and any reader in readers { reader == number }
-  }
-}
-
-spec fn has_only_writers<Action: Owned + Copy>(
-  by_name: Map<Text, List<Size>>,
-  states: [State<Action>],
-) -> Bool {
-  every name, writers in by_name {
-    every number in writers {
-      number < states.size and states[number].step.writes.has(name)
+  every name, users in by_name {
+    every number in users {
+      number < states.size and names_used(states[number].step.value, use).has(name)
     }
   }
 }
 
-spec fn lists_writer(
+spec fn lists_user(
   by_name: Map<Text, List<Size>>,
-  readers: Map<Text, List<Size>>,
   number: Int,
   names: [Text],
+  is_wanted: pure fn(Text) -> Bool,
 ) -> Bool {
   every name in names {
-    if readers.has(name) {
-      by_name.get(name) is some(writers) and any writer in writers { writer == number }
+    if is_wanted(name) {
+      by_name.get(name) is some(users) and any user in users { user == number }
     }
   }
 }
