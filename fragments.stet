@@ -465,7 +465,8 @@ fn check_stays_inside<Action: Owned + Copy>(cleanup: Fragment<Action>) {
 
 // The last copy is for a cancel, which can arrive during the cleanup even if the body has no step.
 fn exits_needing_copies<Action: Owned + Copy>(body: Fragment<Action>) -> List<Exit> {
-  var exits = body.exits().filter(exit => exit != :cancel)
+  var exits = body.exits()
+  exits.retain(exit => exit != :cancel)
   exits.push(:cancel)
   exits
 }

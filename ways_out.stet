@@ -14,7 +14,8 @@ pub fn needs_ways_out<Action: Owned + Copy>(step: Step<Action>, enclosure: Enclo
 // move, and adding a cleanup's way out doesn't copy those of the cleanups inside it.
 pub type WaysOut { outermost: Frozen<Item>? = none }
 
-type Item { way_out: WayOut, inner: WaysOut }
+// `inner` isn't a WaysOut, since a type that holds itself takes a call to copy or drop.
+type Item { way_out: WayOut, inner: Frozen<Item>? }
 
 pub fn WaysOut.new() -> WaysOut { WaysOut {} }
 
@@ -22,16 +23,16 @@ pub fn WaysOut.new() -> WaysOut { WaysOut {} }
 pub fn WaysOut.inside(self, way_out: WayOut) -> WaysOut {
   claim result.items() == @items() + [way_out]
 
-  WaysOut { outermost: Frozen.of(Item { way_out, inner: self }) }
+  WaysOut { outermost: Frozen.of(Item { way_out, inner: @outermost }) }
 }
 
 pub fn WaysOut.list(self) -> List<WayOut> {
   claim result == @items()
 
-  var list = List<WayOut>(), rest = self
-  while rest.outermost is some(item) {
-    decreases rest.items().size
-    invariant rest.items() + list.reversed() == @items()
+  var list = List<WayOut>(), rest = @outermost
+  while rest is some(item) {
+    decreases items_from(rest).size
+    invariant items_from(rest) + list.reversed() == @items()
 
     list.push(item.way_out)
     rest = item.inner
@@ -41,6 +42,8 @@ pub fn WaysOut.list(self) -> List<WayOut> {
   list
 }
 
-pub spec fn WaysOut.items(self) -> [WayOut] {
-  if @outermost is some(item) { item.inner.items() + [item.way_out] } else { [] }
+pub spec fn WaysOut.items(self) -> [WayOut] { items_from(@outermost) }
+
+spec fn items_from(outermost: Frozen<Item>?) -> [WayOut] {
+  if outermost is some(item) { items_from(item.inner) + [item.way_out] } else { [] }
 }
