@@ -20,11 +20,7 @@
 10. The time to compile grows no faster than the README says.
 
 ## Other rules
-- There is a state for each action, test and pause, so that the caller can cancel anywhere. Only the
-  states that are pauses can be saved.
-- An exit goes to the nearest loop of its name, so an inner loop may reuse an outer one's.
-- A block is entered as soon as its first step is requested. So acquire a thing before its `protect`,
-  or `compile` says that the cleanup may read it before it's written.
+- There is a state for each action, test and pause, so that the caller can cancel anywhere.
 - A step "may read" a variable if some series of replies leads to a read before the next write. The
   package can't see inside a test, so it takes both answers as possible, and a cancel too. The same
   goes for whether a run can reach a pause. Sending a run to a pause counts for neither.
@@ -35,9 +31,6 @@
 - If a script has several faults, the error names one of them. If it's too deep, it names that.
 - A cleanup that can never end compiles. A cancel there never takes effect, and the cleanups around it
   wait until one of its steps is given up.
-- A step that's canceled or given up writes nothing.
-- A script that's canceled during its last cleanup ends as `:canceled`, and so does one that gives up
-  a step.
 - Canceling or giving up a script that has ended does nothing.
 - A name or a label may be empty, and is compared exactly. Pauses and blocks share one set of labels.
-- A save isn't signed. Whoever can edit one can choose other values, or another pause.
+- A run that's restored after an edit makes saves of the edited script.

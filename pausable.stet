@@ -1,7 +1,18 @@
 // Rewrites a script of the caller's own actions into a flat set of numbered states.
 //
-// Start reading at script.stet, then `compile` below, and then stepper.stet. The README's last
-// section says what each of the other files is for.
+// Start reading at script.stet, then `compile` below, and then stepper.stet.
+//
+// The modules in this folder are compiled into a caller's program, apart from proved.stet:
+// - This file and its parts have all that a caller can use.
+// - labels.stet, fragments.stet (with ways_out.stet), liveness.stet and reach.stet are the passes
+//   of `compile`. They check the labels, flatten the tree, find the variables to save, and find the
+//   pauses that can be reached.
+//
+// None of the rest is:
+// - proved.stet has the laws about whole runs.
+// - spec/ has the definitions that claims use, starting with what a script means in meaning.stet.
+// - proofs/ and spec/proofs/ have the lemmas.
+// - tests/ has the tests, test/ the scripts that try large inputs, and demo/ the examples.
 
 pub module
 
