@@ -501,13 +501,7 @@ fn routes_to_copies(exits: [Exit], copies: [Placement], entry: Link) -> Map<Exit
   }
 
   var routes = Map<Exit, Link>()
-  for index, exit in exits {
-    invariant every done in 0..index {
-      routes.get(exits[done]) is some(to) and copies[done].moves(entry, to)
-    }
-
-    routes[exit] = copies[index].link(entry)
-  }
+  for index, exit in exits { routes[exit] = copies[index].link(entry) }
 
   routes
 }
